@@ -1,0 +1,168 @@
+// The state of the machine: its hoppers, its open bags and its books. Product only moves through
+// the methods here, which never wait, so the rules hold however the callers take turns.
+import ./grams { Grams, Portion }
+
+pub data Order {
+  bags: Size,
+  label: Portion,
+  max_wait: Duration,  // This is the longest from filling a hopper to sealing its product in a bag.
+}
+
+pub type Bagger = left | right
+
+// Times are measured from the start of the run.
+pub data Load { weight: Portion, filled_at: Duration }
+
+pub type Hopper = empty | settling(Load) | ready(Load) | promised(Load, Bagger)
+
+pub fn Hopper.load(self) -> Load? {
+  match self {
+    :empty => none
+    :settling(load) | :ready(load) | :promised(load, _) => load
+  }
+}
+
+pub fn Hopper.is_promised_to(self, bagger: Bagger) -> Bool {
+  self is :promised(_, holder) and holder == bagger
+}
+
+pub data Bag { loads: List<Load> = [] }
+
+pub fn Bag.weight(self) -> Grams { @loads.sum(load => Grams(load.weight)) }
+
+pub type Verdict = good | underweight
+
+// A number of bags or loads, and what they weigh together.
+pub data Tally { count: Size = 0, weight: Grams = 0 }
+
+fn Tally.add(edit self, weight: Grams) {
+  @count += 1
+  @weight += weight
+}
+
+pub data Books { fed: Tally = Tally {}, good: Tally = Tally {}, rejected: Tally = Tally {} }
+
+pub type Weigher {
+  pub readonly order: Order,
+  pub readonly hoppers: List<Hopper>,
+  pub readonly bags: [Bag?; 2] = [none, none],  // Each bagger has at most one bag open.
+  pub readonly books: Books = Books {},
+}
+  // All that was fed is in the books, a hopper or an open bag.
+  claim @books.fed.weight.units
+    == @books.good.weight.units
+      + @books.rejected.weight.units
+      + @hoppers.sum(hopper => in_hopper(hopper))
+      + in_bag(@bags[0])
+      + in_bag(@bags[1])
+
+  // The order isn't exceeded, even if every open bag turns out good.
+  claim @books.good.count + one_if_open(@bags[0]) + one_if_open(@bags[1]) <= @order.bags
+
+  // Customers get at least what they pay for.
+  claim @books.good.weight.units >= @books.good.count * @order.label.units
+
+  // A promise is always to a bag that's open, so it can't carry over to the bagger's next one.
+  claim every hopper in @hoppers {
+    if hopper is :promised(_, bagger) { @bags[Int(bagger)] is not none }
+  }
+
+  claim every method {
+    @order == old @order
+      and @hoppers.size == old @hoppers.size
+      and every at in 0..@hoppers.size { may_become((old @hoppers)[at], @hoppers[at]) }
+  }
+
+spec fn in_hopper(hopper: Hopper) -> Int {
+  if hopper.load() is some(load) { load.weight.units } else { 0 }
+}
+
+spec fn in_bag(bag: Bag?) -> Int {
+  if bag is some(open) { open.loads.sum(load => load.weight.units) } else { 0 }
+}
+
+spec fn one_if_open(bag: Bag?) -> Int {
+  if bag is none { 0 } else { 1 }
+}
+
+// A hopper has to settle before it's promised, and a promise never passes to another bag.
+spec fn may_become(before: Hopper, after: Hopper) -> Bool {
+  before == after or match after {
+    :empty => true
+    :settling(_) => before is :empty
+    :ready(load) => before == :settling(load)
+    :promised(load, _) => before == :ready(load)
+  }
+}
+
+pub fn Weigher.new(order: Order, hopper_count: Size) -> Weigher {
+  Weigher { order, hoppers: List.filled(hopper_count, Hopper.empty) }
+}
+
+pub fn Weigher.is_complete(self) -> Bool {
+  claim result == (@books.good.count >= @order.bags)
+
+  @books.good.count == @order.bags
+}
+
+pub fn Weigher.fill(edit self, hopper: Size, load: Load) {
+  require @hoppers[hopper] is :empty
+
+  @hoppers[hopper] = :settling(load)
+  @books.fed.add(load.weight)
+}
+
+pub fn Weigher.settle(edit self, hopper: Size) {
+  :settling(load) = @hoppers[hopper] else panic("only a hopper that was disturbed can settle")
+  @hoppers[hopper] = :ready(load)
+}
+
+// Returns false if the good bags and the other bagger's open one already cover the order.
+pub fn Weigher.open_bag(edit self, bagger: Bagger) -> Bool {
+  require @bags[Int(bagger)] is none
+  claim result == (old @books.good.count + one_if_open(old @bags[1 - Int(bagger)]) < @order.bags)
+
+  if @books.good.count + @bags.count(bag => bag is not none) >= @order.bags { return false }
+  @bags[Int(bagger)] = Bag {}
+  true
+}
+
+// Sets a hopper aside for the bagger's open bag. Returns false if it isn't settled and free.
+pub fn Weigher.promise(edit self, hopper: Size, bagger: Bagger) -> Bool {
+  require @bags[Int(bagger)] is not none
+  claim result == (old @hoppers[hopper] is :ready(_))
+  claim if result { @hoppers[hopper].is_promised_to(bagger) } else { self == old self }
+
+  :ready(load) = @hoppers[hopper] else return false
+  @hoppers[hopper] = :promised(load, bagger)
+  true
+}
+
+// Drops a hopper's load into the bag that it was promised to.
+pub fn Weigher.release(edit self, hopper: Size) {
+  :promised(load, bagger) = @hoppers[hopper] else panic("only a promised hopper opens its gate")
+  edit bag = @bags[Int(bagger)] else panic("a promise is to an open bag")
+  bag.loads.push(load)
+  @hoppers[hopper] = :empty
+}
+
+pub fn Weigher.is_expecting(self, bagger: Bagger) -> Bool {
+  @hoppers.any(hopper => hopper.is_promised_to(bagger))
+}
+
+// Closes the bagger's bag, and accepts or rejects it.
+pub fn Weigher.seal(edit self, bagger: Bagger) -> Verdict {
+  require not @is_expecting(bagger)
+  claim (result is :good) == (in_bag(old @bags[Int(bagger)]) >= @order.label.units)
+  claim @books.good.count == old @books.good.count + if result is :good { 1 } else { 0 }
+
+  bag = @bags[Int(bagger)].take() else panic("only an open bag can be sealed")
+  weight = bag.weight()
+  if weight < @order.label {
+    @books.rejected.add(weight)
+    return :underweight
+  }
+
+  @books.good.add(weight)
+  :good
+}

@@ -1,0 +1,62 @@
+// Returns a weigher for 25 g bags whose hoppers were filled at the start, and have settled.
+fn settled(weights: [Portion], bags: Size = 2) -> Weigher {
+  var weigher = Weigher.new(Order { bags, label: 25.0, max_wait: 10s }, weights.size)
+  for hopper, weight in weights {
+    weigher.fill(hopper, Load { weight, filled_at: 0s })
+    weigher.settle(hopper)
+  }
+
+  weigher
+}
+
+fn Weigher.load_bag(edit self, bagger: Bagger, hoppers: [Size]) {
+  expect @open_bag(bagger)
+  for hopper in hoppers {
+    expect @promise(hopper, bagger)
+    @release(hopper)
+  }
+}
+
+test "a bag at its label is good, and one a tenth of a gram below is rejected" {
+  var weigher = settled([12.5, 12.5, 12.5, 12.4])
+  weigher.load_bag(:left, [0, 1])
+  weigher.load_bag(:right, [2, 3])
+  expect weigher.seal(:left) == :good
+  expect weigher.seal(:right) == :underweight
+  expect weigher.books == Books {
+    fed: Tally { count: 4, weight: 49.9 },
+    good: Tally { count: 1, weight: 25.0 },
+    rejected: Tally { count: 1, weight: 24.9 },
+  }
+}
+
+test "a hopper can't be promised until it has settled" {
+  var weigher = Weigher.new(Order { bags: 1, label: 25.0, max_wait: 10s }, 1)
+  expect weigher.open_bag(:left)
+  expect not weigher.promise(0, :left)
+  weigher.fill(0, Load { weight: 9.0, filled_at: 0s })
+  expect not weigher.promise(0, :left)
+  weigher.settle(0)
+  expect weigher.promise(0, :left)
+}
+
+test "a hopper goes to the first bag that asks" {
+  var weigher = settled([9.0])
+  expect weigher.open_bag(:left) and weigher.open_bag(:right)
+  expect weigher.promise(0, :right)
+  expect not weigher.promise(0, :left)
+  weigher.release(0)
+  expect weigher.bags.map(bag => bag?.weight()) == [0.0, 9.0]
+}
+
+test "only one bagger gets the last bag, until that one is rejected" {
+  var weigher = settled([9.0, 25.0], bags: 1)
+  weigher.load_bag(:left, [0])
+  expect not weigher.open_bag(:right)
+  expect weigher.seal(:left) == :underweight
+  expect not weigher.is_complete()
+
+  weigher.load_bag(:right, [1])
+  expect weigher.seal(:right) == :good
+  expect weigher.is_complete() and not weigher.open_bag(:left)
+}
