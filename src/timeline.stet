@@ -1,0 +1,67 @@
+// Simulated time for a fixed group of tasks. A task runs until it waits, and then the time jumps to
+// whichever is due first. Ties go to the lower number, so a run doesn't depend on how fast or busy
+// the computer is, and a seed always repeats it.
+import tasks
+
+const turn_given = tasks.Notify.new()
+
+pub shared port Timeline = Alarms { now, nudge, has_turn, end_turn }
+
+pub type Alarms { time: Duration = 0s, due: List<Duration>, running: Size = 0 }
+
+// All of the tasks are due at once, and task 0 goes first.
+pub fn Alarms.new(task_count: Size) -> Alarms { Alarms { due: List.filled(task_count, 0s) } }
+
+fn Alarms.now(self) -> Duration { @time }
+
+// Ends the task's `wait` now. The caller keeps its turn.
+fn Alarms.nudge(edit self, task: Size) { @due[task] = @time }
+
+fn Alarms.has_turn(self, task: Size) -> Bool { @running == task }
+
+fn Alarms.end_turn(edit self, until: Duration) {
+  @due[@running] = max(until, @time)
+  @running = @due.find_min_by(due => due) else panic("the running task has an alarm")
+  if @due[@running] >= forever { panic("every task is waiting for another") }
+  @time = @due[@running]
+  turn_given.derive(@running).wake_all()
+}
+
+// The run was canceled, or another task ended it.
+pub data Stopped {}
+
+// One task's place in the timeline.
+pub type Turn { task: Size }
+
+// Runs `work` in `task_count` tasks, which has to be the number that the Alarms were made for. The
+// first task to return stops the others.
+pub fn run(task_count: Size, work: concurrent fn(Size, Turn) fails Stopped) {
+  tasks.each_index(task_count, task => {
+    turn = Turn { task }
+    {
+      turn.come()
+      work(task, turn)
+    } catch Stopped(_) {}
+
+    tasks.cancel_siblings()
+  })
+}
+
+// Waits until the time is `deadline`, which may be `forever`, or until this task is nudged.
+pub fn Turn.wait(self, deadline: Duration) {
+  Timeline.end_turn(deadline)
+  @come()
+}
+
+// Waits for all of `duration`, even if this task is nudged.
+pub fn Turn.sleep(self, duration: Duration) {
+  deadline = Timeline.now() + duration
+  while Timeline.now() < deadline { @wait(deadline) }
+}
+
+fn Turn.come(self) {
+  has_come = turn_given.derive(@task).wait_until(() => Timeline.has_turn(@task))
+
+  // A task that gets one turn after another never really waits, so it has to look for a cancel.
+  if not has_come or not tasks.yield_now() { fail Stopped {} }
+}

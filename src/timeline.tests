@@ -1,0 +1,41 @@
+shared port Diary = Entries { add, all }
+
+type Entries { lines: List<Text> = [] }
+
+fn Entries.add(edit self, line: Str) { @lines.push(line) }
+
+fn Entries.all(self) -> List<Text> { @lines }
+
+with Diary = Entries {}, Timeline = Alarms.new(3)
+
+fn note(task: Size) { Diary.add("{task} at {Timeline.now().ms()}") }
+
+test "sleeps overlap, and end in the same order however the tasks are scheduled" {
+  periods = [500ms, 200ms, 300ms]
+  simulate(only: [], () => run(3, (task, turn) => {
+    for _ in 0..3 {
+      turn.sleep(periods[task])
+      note(task)
+    }
+  }))
+
+  // Task 1 wins the tie at 600 ms, and returns.
+  expect Diary.all() == ["1 at 200", "2 at 300", "1 at 400", "0 at 500", "1 at 600"]
+}
+
+test "a nudge ends a wait, but not a sleep" {
+  run(3, (task, turn) => {
+    if task == 0 {
+      turn.sleep(100ms)
+      Timeline.nudge(1)
+      Timeline.nudge(2)
+    } else {
+      if task == 1 { turn.wait(forever) } else { turn.sleep(1s) }
+      note(task)
+    }
+
+    turn.sleep(2s)
+  })
+
+  expect Diary.all() == ["1 at 100", "2 at 1000"]
+}
