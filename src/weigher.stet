@@ -166,3 +166,25 @@ pub fn Weigher.seal(edit self, bagger: Bagger) -> Verdict {
   @books.good.add(weight)
   :good
 }
+
+pub fn Weigher.hopper(self, hopper: Size) -> Hopper { @hoppers[hopper] }
+
+// Returns what the bagger's open bag still needs, which is 0 or less once it's full.
+pub fn Weigher.shortfall(self, bagger: Bagger) -> Grams {
+  bag = @bags[Int(bagger)] else panic("only an open bag needs filling")
+  @order.label - bag.weight()
+}
+
+pub data Offer { hopper: Size, load: Load }
+
+// Returns the hoppers that are settled and free.
+pub fn Weigher.offers(self) -> List<Offer> {
+  var offers = List<Offer>()
+  for hopper, state in @hoppers {
+    if state is :ready(load) { offers.push(Offer { hopper, load }) }
+  }
+
+  offers
+}
+
+pub fn Weigher.read_books(self) -> Books { @books }

@@ -1,0 +1,113 @@
+// Runs the packing line. Each hopper and each bagger is a task of its own. They share the Weigher,
+// and a task that changes it nudges those that may be waiting for that change.
+import ./combination
+import ./hardware { Mechanism }
+import ./timeline { Alarms, Timeline, Turn }
+import ./weigher { Bagger, Books, Load, Order, Weigher }
+
+shared port Machine = Weigher {
+  fill,
+  settle,
+  open_bag,
+  promise,
+  release,
+  seal,
+  hopper,
+  offers,
+  shortfall,
+  is_expecting,
+  is_complete,
+  read_books,
+}
+
+// Any 8 portions fill a bag. 32 is the largest common machine, and keeps the search quick.
+pub type HopperCount = Int where 8 <= it <= 32
+
+pub data Setup { order: Order, hoppers: HopperCount, seed: Int }
+
+pub data Outcome { books: Books, elapsed: Duration }
+
+// The baggers have the first task numbers, and the hoppers have the rest.
+const first_hopper_task = 2
+
+fn nudge_hopper(hopper: Size) { Timeline.nudge(first_hopper_task + hopper) }
+
+fn nudge_baggers() {
+  for bagger in Bagger.all { Timeline.nudge(Int(bagger)) }
+}
+
+pub fn run(setup: Setup) -> Outcome {
+  task_count = first_hopper_task + setup.hoppers
+  with Machine = Weigher.new(setup.order, setup.hoppers), Timeline = Alarms.new(task_count) {
+    timeline.run(task_count, (task, turn) => {
+      if task < first_hopper_task {
+        run_bagger(turn, Bagger.all[task])
+      } else {
+        run_hopper(turn, task - first_hopper_task, setup)
+      }
+    })
+
+    Outcome { books: Machine.read_books(), elapsed: Timeline.now() }
+  }
+}
+
+fn run_hopper(turn: Turn, hopper: Size, setup: Setup) {
+  var mechanism = Mechanism.new(setup.seed, hopper)
+  loop {
+    match Machine.hopper(hopper) {
+      :empty => {
+        turn.sleep(mechanism.feeding_time())
+        weight = mechanism.portion(setup.order.label)
+        Machine.fill(hopper, Load { weight, filled_at: Timeline.now() })
+      }
+      :settling(_) => {
+        turn.sleep(mechanism.settling_time())
+        Machine.settle(hopper)
+        nudge_baggers()
+      }
+      :ready(_) => turn.wait(forever)
+      :promised(_, _) => {
+        turn.sleep(mechanism.opening_time())
+        Machine.release(hopper)
+        nudge_baggers()
+      }
+    }
+  }
+}
+
+// Returns when this bagger seals the order's last bag, which stops the line.
+fn run_bagger(turn: Turn, bagger: Bagger) {
+  loop {
+    // If the other bagger has the last bag, stand by in case it's rejected.
+    while not Machine.open_bag(bagger) { turn.wait(forever) }
+
+    open_gates(turn, bagger, choose_hoppers(turn, bagger))
+    _ = Machine.seal(bagger)
+    if Machine.is_complete() { return }
+    nudge_baggers()
+    turn.sleep(hardware.forming_time)
+  }
+}
+
+// Waits until some hoppers would fill the bag. They're only sure to be free until the next wait.
+fn choose_hoppers(turn: Turn, bagger: Bagger) -> List<Size> {
+  loop {
+    offers = Machine.offers()
+    portions = offers.map(offer => offer.load.weight)
+    if combination.lightest(portions, Machine.shortfall(bagger)) is some(found) {
+      return found.picks.map(pick => offers[pick].hopper)
+    }
+
+    turn.wait(forever)
+  }
+}
+
+// Has the hoppers open their gates, all at once, and waits to hear from each of them.
+fn open_gates(turn: Turn, bagger: Bagger, hoppers: [Size]) {
+  for hopper in hoppers {
+    if not Machine.promise(hopper, bagger) { panic("a hopper that was just offered isn't free") }
+    nudge_hopper(hopper)
+  }
+
+  while Machine.is_expecting(bagger) { turn.wait(forever) }
+}
