@@ -5,6 +5,7 @@ import ./hardware { Mechanism }
 import ./timeline { Alarms, Timeline, Turn }
 import ./weigher { Bagger, Books, Load, Order, Weigher }
 
+// allow(slow-guard): Sealing a bag checks each hopper for a promise, and there are at most 32.
 shared port Machine = Weigher {
   fill,
   settle,

@@ -1,6 +1,6 @@
 const usual = Setup { order: Order { bags: 40, label: 50.0, max_wait: 20s }, hoppers: 16, seed: 1 }
 
-fn for_bags(bags: Size) -> Setup { Setup { ..usual, order: Order { ..usual.order, bags } } }
+fn for_bags(bags: Int) -> Setup { Setup { ..usual, order: Order { ..usual.order, bags } } }
 
 test "the line makes just the bags that were ordered" {
   bags = each(1, 2, 3, 40)

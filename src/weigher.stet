@@ -2,8 +2,10 @@
 // the methods here, which never wait, so the rules hold however the callers take turns.
 import ./grams { Grams, Portion }
 
+pub type BagCount = Int where it >= 1
+
 pub data Order {
-  bags: Size,
+  bags: BagCount,
   label: Portion,
   max_wait: Duration,  // This is the longest from filling a hopper to sealing its product in a bag.
 }

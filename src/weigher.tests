@@ -1,5 +1,5 @@
 // Returns a weigher for 25 g bags whose hoppers were filled at the start, and have settled.
-fn settled(weights: [Portion], bags: Size = 2) -> Weigher {
+fn settled(weights: [Portion], bags: BagCount = 2) -> Weigher {
   var weigher = Weigher.new(Order { bags, label: 25.0, max_wait: 10s }, weights.size)
   for hopper, weight in weights {
     weigher.fill(hopper, Load { weight, filled_at: 0s })

@@ -1,0 +1,36 @@
+// Words the outcome of a run for the operator.
+import unicode
+import ./grams { Grams }
+import ./line { Outcome }
+import ./weigher { Order, Tally }
+
+pub fn summary(order: Order, outcome: Outcome) -> Text {
+  books = outcome.books
+  rows: List<List<Text>> = [
+    tally_row("Good bags", books.good),
+    tally_row("Rejected bags", books.rejected),
+    tally_row("Loads fed", books.fed),
+  ]
+
+  heading = "Order complete: {books.good.count.with_noun("bag", "bags")} of {in_grams(order.label)}"
+  lines = unicode.format_table(rows, [:left, :right, :right])
+  "{heading} in {in_seconds(outcome.elapsed)}\n\n{lines}\n{giveaway_line(order, books.good)}\n"
+}
+
+fn tally_row(title: Str, tally: Tally) -> List<Text> {
+  [title, tally.count.with_commas(), in_grams(tally.weight)]
+}
+
+// Returns what the good bags hold beyond their labels.
+fn given_away(order: Order, good: Tally) -> Grams { good.weight - order.label * good.count }
+
+fn giveaway_line(order: Order, good: Tally) -> Text {
+  extra = given_away(order, good)
+  if good.count == 0 { return "Given away: {in_grams(extra)}" }
+  percent = 100.0 * F64(extra) / F64(order.label * good.count)
+  "Given away: {in_grams(extra)} ({percent.to_fixed(2)}% over the labels)"
+}
+
+fn in_grams(weight: Grams) -> Text { "{weight.text().with_commas()} g" }
+
+fn in_seconds(time: Duration) -> Text { "{time.float_seconds().to_fixed(3)} s" }
