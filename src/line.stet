@@ -1,6 +1,7 @@
 // Runs the packing line. Each hopper and each bagger is a task of its own. They share the Weigher,
 // and a task that changes it nudges those that may be waiting for that change.
 import ./combination
+import ./events { Event, Events }
 import ./hardware { Mechanism }
 import ./timeline { Alarms, Timeline, Turn }
 import ./weigher { Bagger, Books, Load, Order, Weigher }
@@ -15,6 +16,7 @@ shared port Machine = Weigher {
   seal,
   hopper,
   offers,
+  bag_weight,
   shortfall,
   is_expecting,
   is_complete,
@@ -36,6 +38,8 @@ fn nudge_hopper(hopper: Size) { Timeline.nudge(first_hopper_task + hopper) }
 fn nudge_baggers() {
   for bagger in Bagger.all { Timeline.nudge(Int(bagger)) }
 }
+
+fn record(event: Event) { Events.record(Timeline.now(), event) }
 
 pub fn run(setup: Setup) -> Outcome {
   task_count = first_hopper_task + setup.hoppers
@@ -60,16 +64,19 @@ fn run_hopper(turn: Turn, hopper: Size, setup: Setup) {
         turn.sleep(mechanism.feeding_time())
         weight = mechanism.portion(setup.order.label)
         Machine.fill(hopper, Load { weight, filled_at: Timeline.now() })
+        record(:filled(hopper, weight))
       }
       :settling(_) => {
         turn.sleep(mechanism.settling_time())
         Machine.settle(hopper)
+        record(:settled(hopper))
         nudge_baggers()
       }
       :ready(_) => turn.wait(forever)
       :promised(_, _) => {
         turn.sleep(mechanism.opening_time())
         Machine.release(hopper)
+        record(:released(hopper))
         nudge_baggers()
       }
     }
@@ -83,7 +90,8 @@ fn run_bagger(turn: Turn, bagger: Bagger) {
     while not Machine.open_bag(bagger) { turn.wait(forever) }
 
     open_gates(turn, bagger, choose_hoppers(turn, bagger))
-    _ = Machine.seal(bagger)
+    weight = Machine.bag_weight(bagger)
+    record(:sealed(bagger, weight, Machine.seal(bagger)))
     if Machine.is_complete() { return }
     nudge_baggers()
     turn.sleep(hardware.forming_time)
@@ -110,5 +118,6 @@ fn open_gates(turn: Turn, bagger: Bagger, hoppers: [Size]) {
     nudge_hopper(hopper)
   }
 
+  record(:chose(bagger, hoppers))
   while Machine.is_expecting(bagger) { turn.wait(forever) }
 }

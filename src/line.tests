@@ -1,10 +1,23 @@
+import ./audit { Recorder }
+import ./grams { Grams }
+
+with Events = Recorder {}
+
 const usual = Setup { order: Order { bags: 40, label: 50.0, max_wait: 20s }, hoppers: 16, seed: 1 }
 
 fn for_bags(bags: Int) -> Setup { Setup { ..usual, order: Order { ..usual.order, bags } } }
 
+// Runs the line, and checks the rules against all that happened.
+fn audited(setup: Setup) -> Outcome {
+  Events.log = []
+  outcome = run(setup)
+  audit.check_run(setup.order, Events.log, outcome.books)
+  outcome
+}
+
 test "the line makes just the bags that were ordered" {
   bags = each(1, 2, 3, 40)
-  books = run(Setup { ..for_bags(bags), hoppers: each(8, 16, 32) }).books
+  books = audited(Setup { ..for_bags(bags), hoppers: each(8, 16, 32) }).books
   expect books.good.count == bags and books.rejected.count == 0
 }
 
@@ -17,4 +30,17 @@ test "a seed gives the same run however the tasks are scheduled" {
   expected = run(for_bags(3))
   expect simulate(only: [], () => run(for_bags(3))) == expected
   expect run(Setup { ..for_bags(3), seed: 2 }) != expected
+}
+
+type FewBags = Int where 1 <= it <= 12
+type LabelTenths = Int where 1 <= it <= 1_000_000
+
+test "any line keeps the rules" (
+  bags: FewBags,
+  label: LabelTenths,
+  hoppers: HopperCount,
+  seed: Int,
+) {
+  order = Order { bags, label: Grams.units(label), max_wait: 20s }
+  expect audited(Setup { order, hoppers, seed }).books.good.count == bags
 }

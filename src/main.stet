@@ -1,5 +1,6 @@
 import cli
 import io
+import ./events { Event, Events }
 import ./grams { Grams }
 import ./line { HopperCount, Setup }
 import ./report
@@ -11,6 +12,7 @@ data Options {
   label: Label = 50.0,        // the weight on each bag's label
   hoppers: HopperCount = 16,  // how many hoppers there are
   seed: Int = 1,              // the same seed and options give the same run
+  trace: Bool,                // print each thing that happens
 }
 
 Options is cli.Cli { label as "--label GRAMS" }
@@ -25,10 +27,18 @@ fn Options.setup(self) -> Setup {
   }
 }
 
+type Trace { is_on: Bool }
+
+Trace is Events {
+  fn record(self, time: Duration, event: Event) {
+    if @is_on { Console.print(report.trace_line(time, event)) }
+  }
+}
+
 fn main() -> u8 {
   options = cli.read<Options>("weigh") catch e { return cli.report(e) }
   setup = options.setup()
-  outcome = line.run(setup)
+  outcome = with Events = Trace { is_on: options.trace } { line.run(setup) }
   io.write_stdout(report.summary(setup.order, outcome)) catch e {
     return io.report(3, "weigh: the report was lost: {e}")
   }

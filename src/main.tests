@@ -34,3 +34,11 @@ test "a report that can't be written is an error" with scenarios {
     expect process.wait_for_exit(1m) == 3
   })
 }
+
+test "a trace comes before the report, and doesn't change it" with scenarios {
+  with_tool(() => {
+    traced = run_command("--bags 3 --trace").stdout
+    expect traced.lines().count(event => event.ends_with(": good")) == 3
+    expect traced.ends_with(": good\n{run_command("--bags 3").stdout}")
+  })
+}

@@ -1,5 +1,6 @@
-// Words the outcome of a run for the operator.
+// Words the events and the outcome of a run for the operator.
 import unicode
+import ./events { Event }
 import ./grams { Grams }
 import ./line { Outcome }
 import ./weigher { Order, Tally }
@@ -30,6 +31,25 @@ fn giveaway_line(order: Order, good: Tally) -> Text {
   percent = 100.0 * F64(extra) / F64(order.label * good.count)
   "Given away: {in_grams(extra)} ({percent.to_fixed(2)}% over the labels)"
 }
+
+pub fn trace_line(time: Duration, event: Event) -> Text {
+  what = match event {
+    :filled(hopper, weight) => "hopper {number(hopper)} is filled with {in_grams(weight)}"
+    :settled(hopper) => "hopper {number(hopper)} has settled"
+    :chose(bagger, hoppers) =>
+      "{bagger.name} bagger takes {hoppers.sorted().map(hopper => number(hopper)).join(" + ")}"
+    :released(hopper) => "hopper {number(hopper)} drops its load"
+    :sealed(bagger, weight, verdict) => {
+      fate = if verdict is :good { "good" } else { "rejected as {verdict.name}" }
+      "{bagger.name} bagger seals {in_grams(weight)}: {fate}"
+    }
+  }
+
+  "{in_seconds(time).pad_start(10)}  {what}"
+}
+
+// People count hoppers from 1.
+fn number(hopper: Size) -> Text { "{hopper + 1}" }
 
 fn in_grams(weight: Grams) -> Text { "{weight.text().with_commas()} g" }
 

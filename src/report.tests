@@ -20,3 +20,8 @@ test "a complete order" {
 
     """
 }
+
+expect trace_line(1500ms, :chose(:left, [9, 0, 3])) == "   1.500 s  left bagger takes 1 + 4 + 10"
+
+expect trace_line(2s, :sealed(:right, 49.9, :underweight))
+  == "   2.000 s  right bagger seals 49.9 g: rejected as underweight"

@@ -171,11 +171,13 @@ pub fn Weigher.seal(edit self, bagger: Bagger) -> Verdict {
 
 pub fn Weigher.hopper(self, hopper: Size) -> Hopper { @hoppers[hopper] }
 
-// Returns what the bagger's open bag still needs, which is 0 or less once it's full.
-pub fn Weigher.shortfall(self, bagger: Bagger) -> Grams {
-  bag = @bags[Int(bagger)] else panic("only an open bag needs filling")
-  @order.label - bag.weight()
+pub fn Weigher.bag_weight(self, bagger: Bagger) -> Grams {
+  bag = @bags[Int(bagger)] else panic("only an open bag can be weighed")
+  bag.weight()
 }
+
+// Returns what the bagger's open bag still needs, which is 0 or less once it's full.
+pub fn Weigher.shortfall(self, bagger: Bagger) -> Grams { @order.label - @bag_weight(bagger) }
 
 pub data Offer { hopper: Size, load: Load }
 

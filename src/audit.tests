@@ -1,0 +1,55 @@
+// Replays a run's events, and checks the spec's rules on them. It keeps books of its own in whole
+// tenths of a gram, and shares no logic with the line.
+import ./events { Event, Events }
+import ./weigher { Bagger, Books, Order, Tally }
+
+pub shared type Recorder { pub log: List<(Duration, Event)> = [] }
+
+pub Recorder is Events {
+  fn record(edit self, time: Duration, event: Event) { @log.push((time, event)) }
+}
+
+data Chips { tenths: Int, is_settled: Bool = false, owner: Bagger? = none }
+
+fn tenths_of(tally: Tally) -> (Int, Int) { (tally.count, tally.weight.units) }
+
+fn total(weights: [Int]) -> (Int, Int) { (weights.size, weights.sum()) }
+
+pub fn check_run(order: Order, log: [(Duration, Event)], books: Books) {
+  expect log.map(entry => entry.0).is_sorted()
+
+  var hoppers = Map<Int, Chips>(), bags = Map<Bagger, List<Chips>>()
+  var fed = List<Int>(), good = List<Int>(), rejected = List<Int>()
+  for (_, event) in log {
+    match event {
+      :filled(hopper, weight) => {
+        expect not hoppers.has(hopper)
+        hoppers[hopper] = Chips { tenths: weight.units }
+        fed.push(weight.units)
+      }
+      :settled(hopper) => hoppers[hopper].is_settled = true
+      :chose(bagger, chosen) => for hopper in chosen {
+        expect hoppers[hopper].is_settled and hoppers[hopper].owner is none
+        hoppers[hopper].owner = bagger
+      }
+      :released(hopper) => {
+        chips = hoppers.swap_remove(hopper) else panic("an empty hopper was released")
+        owner = chips.owner else panic("a hopper was released without a promise")
+        bags.get_or_insert(owner, []).push(chips)
+      }
+      :sealed(bagger, weight, verdict) => {
+        expect not hoppers.any((_, chips) => chips.owner == bagger)
+        contents = bags.swap_remove(bagger) else []
+        tenths = contents.sum(chips => chips.tenths)
+        expect weight.units == tenths
+        expect (verdict is :good) == (tenths >= order.label.units)
+        if verdict is :good { good.push(tenths) } else { rejected.push(tenths) }
+      }
+    }
+  }
+
+  expect good.size <= order.bags
+  expect tenths_of(books.fed) == total(fed)
+  expect tenths_of(books.good) == total(good)
+  expect tenths_of(books.rejected) == total(rejected)
+}

@@ -1,0 +1,14 @@
+// What happens on the line, as it happens.
+import ./grams { Grams }
+import ./weigher { Bagger, Verdict }
+
+pub type Event =
+  | filled(hopper: Size, weight: Grams)
+  | settled(hopper: Size)
+  | chose(bagger: Bagger, hoppers: List<Size>)
+  | released(hopper: Size)
+  | sealed(bagger: Bagger, weight: Grams, verdict: Verdict)
+
+pub port Events {
+  record(time: Duration, event: Event)
+}
