@@ -91,7 +91,7 @@ fn run_bagger(turn: Turn, bagger: Bagger) {
 
     open_gates(turn, bagger, choose_hoppers(turn, bagger))
     weight = Machine.bag_weight(bagger)
-    record(:sealed(bagger, weight, Machine.seal(bagger)))
+    record(:sealed(bagger, weight, Machine.seal(bagger, Timeline.now())))
     if Machine.is_complete() { return }
     nudge_baggers()
     turn.sleep(hardware.forming_time)

@@ -15,6 +15,8 @@ pub type Bagger = left | right
 // Times are measured from the start of the run.
 pub data Load { weight: Portion, filled_at: Duration }
 
+pub fn Order.is_stale(self, load: Load, now: Duration) -> Bool { now - load.filled_at > @max_wait }
+
 pub type Hopper = empty | settling(Load) | ready(Load) | promised(Load, Bagger)
 
 pub fn Hopper.load(self) -> Load? {
@@ -32,7 +34,7 @@ pub data Bag { loads: List<Load> = [] }
 
 pub fn Bag.weight(self) -> Grams { @loads.sum(load => Grams(load.weight)) }
 
-pub type Verdict = good | underweight
+pub type Verdict = good | underweight | stale
 
 // A number of bags or loads, and what they weigh together.
 pub data Tally { count: Size = 0, weight: Grams = 0 }
@@ -42,7 +44,13 @@ fn Tally.add(edit self, weight: Grams) {
   @weight += weight
 }
 
-pub data Books { fed: Tally = Tally {}, good: Tally = Tally {}, rejected: Tally = Tally {} }
+pub data Books {
+  fed: Tally = Tally {},
+  good: Tally = Tally {},
+  rejected: Tally = Tally {},
+  stale: Tally = Tally {},      // These loads were discarded, and aren't in any sealed bag.
+  left_over: Tally = Tally {},  // These loads were still fresh when the line stopped.
+}
 
 pub type Weigher {
   pub readonly order: Order,
@@ -52,8 +60,7 @@ pub type Weigher {
 }
   // All that was fed is in the books, a hopper or an open bag.
   claim @books.fed.weight.units
-    == @books.good.weight.units
-      + @books.rejected.weight.units
+    == accounted_for(@books)
       + @hoppers.sum(hopper => in_hopper(hopper))
       + in_bag(@bags[0])
       + in_bag(@bags[1])
@@ -69,19 +76,38 @@ pub type Weigher {
     if hopper is :promised(_, bagger) { @bags[Int(bagger)] is not none }
   }
 
+  // Product only enters a bag through `release`, and bags are only accepted by `seal`.
+  claim every method except [release] {
+    every side in 0..2 { in_bag(@bags[side]) <= in_bag(old @bags[side]) }
+  }
+  claim every method except [seal] { @books.good == old @books.good }
+
   claim every method {
     @order == old @order
       and @hoppers.size == old @hoppers.size
       and every at in 0..@hoppers.size { may_become((old @hoppers)[at], @hoppers[at]) }
   }
 
+spec fn accounted_for(books: Books) -> Int {
+  books.good.weight.units
+    + books.rejected.weight.units
+    + books.stale.weight.units
+    + books.left_over.weight.units
+}
+
+spec fn is_one_more(before: Tally, after: Tally, tenths: Int) -> Bool {
+  after.count == before.count + 1 and after.weight.units == before.weight.units + tenths
+}
+
 spec fn in_hopper(hopper: Hopper) -> Int {
   if hopper.load() is some(load) { load.weight.units } else { 0 }
 }
 
-spec fn in_bag(bag: Bag?) -> Int {
-  if bag is some(open) { open.loads.sum(load => load.weight.units) } else { 0 }
+spec fn loads_in(bag: Bag?) -> [Load] {
+  if bag is some(open) { open.loads } else { [] }
 }
+
+spec fn in_bag(bag: Bag?) -> Int { loads_in(bag).sum(load => load.weight.units) }
 
 spec fn one_if_open(bag: Bag?) -> Int {
   if bag is none { 0 } else { 1 }
@@ -142,6 +168,11 @@ pub fn Weigher.promise(edit self, hopper: Size, bagger: Bagger) -> Bool {
 
 // Drops a hopper's load into the bag that it was promised to.
 pub fn Weigher.release(edit self, hopper: Size) {
+  claim old @hoppers[hopper] is :promised(held, holder)
+    and @hoppers[hopper] is :empty
+    and loads_in(@bags[Int(holder)]) == loads_in((old @bags)[Int(holder)]) + [held]
+    and @bags[1 - Int(holder)] == (old @bags)[1 - Int(holder)]
+
   :promised(load, bagger) = @hoppers[hopper] else panic("only a promised hopper opens its gate")
   edit bag = @bags[Int(bagger)] else panic("a promise is to an open bag")
   bag.loads.push(load)
@@ -153,20 +184,75 @@ pub fn Weigher.is_expecting(self, bagger: Bagger) -> Bool {
 }
 
 // Closes the bagger's bag, and accepts or rejects it.
-pub fn Weigher.seal(edit self, bagger: Bagger) -> Verdict {
+pub fn Weigher.seal(edit self, bagger: Bagger, now: Duration) -> Verdict {
   require not @is_expecting(bagger)
-  claim (result is :good) == (in_bag(old @bags[Int(bagger)]) >= @order.label.units)
-  claim @books.good.count == old @books.good.count + if result is :good { 1 } else { 0 }
 
-  bag = @bags[Int(bagger)].take() else panic("only an open bag can be sealed")
-  weight = bag.weight()
-  if weight < @order.label {
-    @books.rejected.add(weight)
-    return :underweight
+  // A bag is good exactly when it's up to its label, and none of it has waited beyond the limit.
+  claim (result is :good)
+    == (in_bag(old @bags[Int(bagger)]) >= @order.label.units
+      and every load in loads_in(old @bags[Int(bagger)]) {
+        now - load.filled_at <= @order.max_wait
+      })
+
+  claim if result is :good {
+    is_one_more(old @books.good, @books.good, in_bag(old @bags[Int(bagger)]))
+  } else {
+    is_one_more(old @books.rejected, @books.rejected, in_bag(old @bags[Int(bagger)]))
+      and @books.good == old @books.good
   }
 
-  @books.good.add(weight)
-  :good
+  bag = @bags[Int(bagger)].take() else panic("only an open bag can be sealed")
+  verdict = @order.judge(bag, now)
+  if verdict is :good { @books.good.add(bag.weight()) } else { @books.rejected.add(bag.weight()) }
+  verdict
+}
+
+fn Order.judge(self, bag: Bag, now: Duration) -> Verdict {
+  if bag.weight() < @label { return :underweight }
+  if bag.loads.any(load => @is_stale(load, now)) { :stale } else { :good }
+}
+
+// Empties a settled, free hopper whose load has waited too long, and returns whether it did.
+pub fn Weigher.discard_if_stale(edit self, hopper: Size, now: Duration) -> Bool {
+  claim if old @hoppers[hopper] is :ready(held) and now - held.filled_at > @order.max_wait {
+    result
+      and @hoppers[hopper] is :empty
+      and is_one_more(old @books.stale, @books.stale, held.weight.units)
+  } else {
+    not result and self == old self
+  }
+
+  :ready(load) = @hoppers[hopper] else return false
+  if not @order.is_stale(load, now) { return false }
+  @books.stale.add(load.weight)
+  @hoppers[hopper] = :empty
+  true
+}
+
+// Clears out the hoppers and the open bags when the line has stopped.
+pub fn Weigher.drain(edit self, now: Duration) {
+  // The books then account for all that was fed.
+  claim @books.fed.weight.units == accounted_for(@books)
+
+  for at, hopper in @hoppers {
+    invariant accounted_for(@books)
+      == accounted_for(old @books) + @hoppers[..at].sum(done => in_hopper(done))
+
+    if hopper.load() is some(load) { @books.write_off([load], @order, now) }
+  }
+
+  if @bags[0] is some(bag) { @books.write_off(bag.loads, @order, now) }
+  if @bags[1] is some(bag) { @books.write_off(bag.loads, @order, now) }
+  @hoppers = List.filled(@hoppers.size, Hopper.empty)
+  @bags = [none, none]
+}
+
+fn Books.write_off(edit self, loads: [Load], order: Order, now: Duration) {
+  claim accounted_for(self) == accounted_for(old self) + loads.sum(load => load.weight.units)
+
+  for load in loads {
+    if order.is_stale(load, now) { @stale.add(load.weight) } else { @left_over.add(load.weight) }
+  }
 }
 
 pub fn Weigher.hopper(self, hopper: Size) -> Hopper { @hoppers[hopper] }

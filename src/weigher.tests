@@ -21,8 +21,8 @@ test "a bag at its label is good, and one a tenth of a gram below is rejected" {
   var weigher = settled([12.5, 12.5, 12.5, 12.4])
   weigher.load_bag(:left, [0, 1])
   weigher.load_bag(:right, [2, 3])
-  expect weigher.seal(:left) == :good
-  expect weigher.seal(:right) == :underweight
+  expect weigher.seal(:left, 1s) == :good
+  expect weigher.seal(:right, 1s) == :underweight
   expect weigher.books == Books {
     fed: Tally { count: 4, weight: 49.9 },
     good: Tally { count: 1, weight: 25.0 },
@@ -53,10 +53,32 @@ test "only one bagger gets the last bag, until that one is rejected" {
   var weigher = settled([9.0, 25.0], bags: 1)
   weigher.load_bag(:left, [0])
   expect not weigher.open_bag(:right)
-  expect weigher.seal(:left) == :underweight
+  expect weigher.seal(:left, 1s) == :underweight
   expect not weigher.is_complete()
 
   weigher.load_bag(:right, [1])
-  expect weigher.seal(:right) == :good
+  expect weigher.seal(:right, 1s) == :good
   expect weigher.is_complete() and not weigher.open_bag(:left)
+}
+
+test "product may wait for the limit, and no longer" {
+  var weigher = settled([25.0, 25.0, 9.0])
+  weigher.load_bag(:left, [0])
+  weigher.load_bag(:right, [1])
+  expect weigher.seal(:left, 10s) == :good
+  expect not weigher.discard_if_stale(2, 10s)
+
+  expect weigher.seal(:right, 10s + 1us) == :stale
+  expect weigher.discard_if_stale(2, 10s + 1us)
+  expect weigher.books.rejected == Tally { count: 1, weight: 25.0 }
+  expect weigher.books.stale == Tally { count: 1, weight: 9.0 }
+}
+
+test "draining tells stale product from fresh, in hoppers and in open bags" {
+  var weigher = settled([1.0, 2.0, 4.0])
+  weigher.load_bag(:left, [0, 1])
+  weigher.fill(0, Load { weight: 8.0, filled_at: 5s })
+  weigher.drain(11s)
+  expect weigher.books.stale == Tally { count: 3, weight: 7.0 }
+  expect weigher.books.left_over == Tally { count: 1, weight: 8.0 }
 }
