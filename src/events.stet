@@ -7,6 +7,7 @@ pub type Event =
   | settled(hopper: Size)
   | chose(bagger: Bagger, hoppers: List<Size>)
   | released(hopper: Size)
+  | discarded(hopper: Size, weight: Grams)
   | sealed(bagger: Bagger, weight: Grams, verdict: Verdict)
 
 pub port Events {

@@ -5,6 +5,9 @@ import ./grams { Grams, Portion }
 // After a bag is sealed, its bagger takes this long to form the next.
 pub const forming_time = 1s
 
+// A gate that works drops its load within this time.
+pub const gate_time = 200ms
+
 // One hopper's feeder, scale and gate. Each hopper has random numbers of its own.
 pub type Mechanism { rng: random.Rng }
 
@@ -23,7 +26,7 @@ pub fn Mechanism.feeding_time(edit self) -> Duration { @time_between(300ms, 600m
 
 pub fn Mechanism.settling_time(edit self) -> Duration { @time_between(250ms, 900ms) }
 
-pub fn Mechanism.opening_time(edit self) -> Duration { @time_between(120ms, 200ms) }
+pub fn Mechanism.opening_time(edit self) -> Duration { @time_between(120ms, gate_time) }
 
 fn Mechanism.time_between(edit self, least: Duration, most: Duration) -> Duration {
   Duration.from_ms(@rng.between(least.ms(), most.ms()))

@@ -14,6 +14,8 @@ shared port Machine = Weigher {
   promise,
   release,
   seal,
+  discard_if_stale,
+  drain,
   hopper,
   offers,
   bag_weight,
@@ -28,10 +30,16 @@ pub type HopperCount = Int where 8 <= it <= 32
 
 pub data Setup { order: Order, hoppers: HopperCount, seed: Int }
 
-pub data Outcome { books: Books, elapsed: Duration }
+pub type Ending = complete | stalled
 
-// The baggers have the first task numbers, and the hoppers have the rest.
-const first_hopper_task = 2
+pub data Outcome { ending: Ending, books: Books, elapsed: Duration }
+
+// The line is stopped if a period this long goes by without a good bag.
+pub const stall_time = 10m
+
+// The baggers are tasks 0 and 1.
+const watchdog_task = 2
+const first_hopper_task = 3
 
 fn nudge_hopper(hopper: Size) { Timeline.nudge(first_hopper_task + hopper) }
 
@@ -45,14 +53,27 @@ pub fn run(setup: Setup) -> Outcome {
   task_count = first_hopper_task + setup.hoppers
   with Machine = Weigher.new(setup.order, setup.hoppers), Timeline = Alarms.new(task_count) {
     timeline.run(task_count, (task, turn) => {
-      if task < first_hopper_task {
+      if task < watchdog_task {
         run_bagger(turn, Bagger.all[task])
+      } else if task == watchdog_task {
+        watch_for_stall(turn)
       } else {
         run_hopper(turn, task - first_hopper_task, setup)
       }
     })
 
-    Outcome { books: Machine.read_books(), elapsed: Timeline.now() }
+    Machine.drain(Timeline.now())
+    ending: Ending = if Machine.is_complete() { :complete } else { :stalled }
+    Outcome { ending, books: Machine.read_books(), elapsed: Timeline.now() }
+  }
+}
+
+// Returns if the line makes no progress, as when product goes stale before it can settle.
+fn watch_for_stall(turn: Turn) {
+  loop {
+    made = Machine.read_books().good.count
+    turn.sleep(stall_time)
+    if Machine.read_books().good.count == made { return }
   }
 }
 
@@ -72,7 +93,11 @@ fn run_hopper(turn: Turn, hopper: Size, setup: Setup) {
         record(:settled(hopper))
         nudge_baggers()
       }
-      :ready(_) => turn.wait(forever)
+      :ready(load) => if Machine.discard_if_stale(hopper, Timeline.now()) {
+        record(:discarded(hopper, load.weight))
+      } else {
+        turn.wait(load.filled_at + setup.order.max_wait + 1ms)
+      }
       :promised(_, _) => {
         turn.sleep(mechanism.opening_time())
         Machine.release(hopper)
@@ -101,7 +126,7 @@ fn run_bagger(turn: Turn, bagger: Bagger) {
 // Waits until some hoppers would fill the bag. They're only sure to be free until the next wait.
 fn choose_hoppers(turn: Turn, bagger: Bagger) -> List<Size> {
   loop {
-    offers = Machine.offers()
+    offers = Machine.offers(sealed_by: Timeline.now() + hardware.gate_time)
     portions = offers.map(offer => offer.load.weight)
     if combination.lightest(portions, Machine.shortfall(bagger)) is some(found) {
       return found.picks.map(pick => offers[pick].hopper)

@@ -11,7 +11,7 @@ fn for_bags(bags: Int) -> Setup { Setup { ..usual, order: Order { ..usual.order,
 fn audited(setup: Setup) -> Outcome {
   Events.log = []
   outcome = run(setup)
-  audit.check_run(setup.order, Events.log, outcome.books)
+  audit.check_run(setup.order, Events.log, outcome)
   outcome
 }
 
@@ -30,6 +30,21 @@ test "a seed gives the same run however the tasks are scheduled" {
   expected = run(for_bags(3))
   expect simulate(only: [], () => run(for_bags(3))) == expected
   expect run(Setup { ..for_bags(3), seed: 2 }) != expected
+}
+
+fn with_max_wait(max_wait: Duration) -> Setup {
+  Setup { ..usual, order: Order { ..usual.order, max_wait } }
+}
+
+test "a tight limit discards loads as they go stale, and the order is still filled" {
+  outcome = audited(with_max_wait(2s))
+  expect outcome.ending == :complete
+  expect Events.log.any(entry => entry.1 is :discarded(_, _))
+}
+
+test "the line gives up if product goes stale before it settles" {
+  outcome = audited(Setup { ..with_max_wait(100ms), hoppers: 8 })
+  expect outcome.ending == :stalled and outcome.books.good.count == 0
 }
 
 type FewBags = Int where 1 <= it <= 12

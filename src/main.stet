@@ -11,6 +11,7 @@ data Options {
   bags: BagCount = 200,       // how many good bags to make
   label: Label = 50.0,        // the weight on each bag's label
   hoppers: HopperCount = 16,  // how many hoppers there are
+  max_wait: MaxWait = 20s,    // how long product may wait before it's stale
   seed: Int = 1,              // the same seed and options give the same run
   trace: Bool,                // print each thing that happens
 }
@@ -18,10 +19,11 @@ data Options {
 Options is cli.Cli { label as "--label GRAMS" }
 
 type Label = Grams where 0.1 <= it <= 100_000
+type MaxWait = Duration where it > 0s, "must be above 0"
 
 fn Options.setup(self) -> Setup {
   Setup {
-    order: Order { bags: @bags, label: @label, max_wait: 20s },
+    order: Order { bags: @bags, label: @label, max_wait: @max_wait },
     hoppers: @hoppers,
     seed: @seed,
   }
@@ -43,5 +45,8 @@ fn main() -> u8 {
     return io.report(3, "weigh: the report was lost: {e}")
   }
 
-  0
+  match outcome.ending {
+    :complete => 0
+    :stalled => io.report(1, "weigh: gave up, since no good bag was made in {line.stall_time}")
+  }
 }

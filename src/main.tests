@@ -7,7 +7,7 @@ test "the options set the order" with scenarios {
   with_tool(() => {
     ran = run_command("--bags 5 --label 28.3 --hoppers 10 --seed 7")
     expect ran.exit_code == 0 and ran.stderr == ""
-    expect ran.stdout.starts_with("Order complete: 5 bags of 28.3 g in ")
+    expect ran.stdout.starts_with("Order complete: 5 of 5 bags of 28.3 g in ")
   })
 }
 
@@ -19,6 +19,7 @@ test "an option that's out of range is refused by name" with scenarios {
     ("--label", "100000.1"),
     ("--hoppers", "7"),
     ("--hoppers", "33"),
+    ("--max-wait", "0s"),
   )
 
   with_tool(() => {
@@ -40,5 +41,15 @@ test "a trace comes before the report, and doesn't change it" with scenarios {
     traced = run_command("--bags 3 --trace").stdout
     expect traced.lines().count(event => event.ends_with(": good")) == 3
     expect traced.ends_with(": good\n{run_command("--bags 3").stdout}")
+  })
+}
+
+test "an order that can't be filled is reported, and is an error" with scenarios {
+  with_tool(() => {
+    ran = run_command("--hoppers 8 --max-wait 100ms")
+    expect ran.exit_code == 1
+    expect ran.stdout.starts_with("Order stalled: 0 of 200 bags of 50.0 g in 600.000 s\n")
+    expect ran.stdout.ends_with("Given away: 0.0 g\n")
+    expect ran.stderr == "weigh: gave up, since no good bag was made in 600s\n"
   })
 }

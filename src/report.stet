@@ -10,12 +10,19 @@ pub fn summary(order: Order, outcome: Outcome) -> Text {
   rows: List<List<Text>> = [
     tally_row("Good bags", books.good),
     tally_row("Rejected bags", books.rejected),
+    tally_row("Stale loads discarded", books.stale),
+    tally_row("Fresh loads left over", books.left_over),
     tally_row("Loads fed", books.fed),
   ]
 
-  heading = "Order complete: {books.good.count.with_noun("bag", "bags")} of {in_grams(order.label)}"
   lines = unicode.format_table(rows, [:left, :right, :right])
-  "{heading} in {in_seconds(outcome.elapsed)}\n\n{lines}\n{giveaway_line(order, books.good)}\n"
+  "{heading(order, outcome)}\n\n{lines}\n{giveaway_line(order, books.good)}\n"
+}
+
+fn heading(order: Order, outcome: Outcome) -> Text {
+  made = outcome.books.good.count.with_commas()
+  ordered = "{order.bags.with_noun("bag", "bags")} of {in_grams(order.label)}"
+  "Order {outcome.ending.name}: {made} of {ordered} in {in_seconds(outcome.elapsed)}"
 }
 
 fn tally_row(title: Str, tally: Tally) -> List<Text> {
@@ -39,6 +46,7 @@ pub fn trace_line(time: Duration, event: Event) -> Text {
     :chose(bagger, hoppers) =>
       "{bagger.name} bagger takes {hoppers.sorted().map(hopper => number(hopper)).join(" + ")}"
     :released(hopper) => "hopper {number(hopper)} drops its load"
+    :discarded(hopper, weight) => "hopper {number(hopper)} discards {in_grams(weight)} as stale"
     :sealed(bagger, weight, verdict) => {
       fate = if verdict is :good { "good" } else { "rejected as {verdict.name}" }
       "{bagger.name} bagger seals {in_grams(weight)}: {fate}"

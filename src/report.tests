@@ -4,17 +4,21 @@ const order = Order { bags: 40, label: 50.0, max_wait: 20s }
 
 test "a complete order" {
   books = Books {
-    fed: Tally { count: 163, weight: 2041.3 },
+    fed: Tally { count: 172, weight: 2153.5 },
     good: Tally { count: 40, weight: 2003.2 },
     rejected: Tally { count: 1, weight: 38.1 },
+    stale: Tally { count: 2, weight: 24.8 },
+    left_over: Tally { count: 7, weight: 87.4 },
   }
 
-  expect summary(order, Outcome { books, elapsed: 25250ms }) == """
-    Order complete: 40 bags of 50.0 g in 25.250 s
+  expect summary(order, Outcome { ending: :complete, books, elapsed: 25250ms }) == """
+    Order complete: 40 of 40 bags of 50.0 g in 25.250 s
 
-    Good bags       40  2,003.2 g
-    Rejected bags    1     38.1 g
-    Loads fed      163  2,041.3 g
+    Good bags               40  2,003.2 g
+    Rejected bags            1     38.1 g
+    Stale loads discarded    2     24.8 g
+    Fresh loads left over    7     87.4 g
+    Loads fed              172  2,153.5 g
 
     Given away: 3.2 g (0.16% over the labels)
 

@@ -267,11 +267,13 @@ pub fn Weigher.shortfall(self, bagger: Bagger) -> Grams { @order.label - @bag_we
 
 pub data Offer { hopper: Size, load: Load }
 
-// Returns the hoppers that are settled and free.
-pub fn Weigher.offers(self) -> List<Offer> {
+// Returns the hoppers that are settled and free, and would still be fresh at `sealed_by`.
+pub fn Weigher.offers(self, sealed_by: Duration) -> List<Offer> {
   var offers = List<Offer>()
   for hopper, state in @hoppers {
-    if state is :ready(load) { offers.push(Offer { hopper, load }) }
+    if state is :ready(load) and not @order.is_stale(load, sealed_by) {
+      offers.push(Offer { hopper, load })
+    }
   }
 
   offers

@@ -19,7 +19,7 @@ expect_text() {
 }
 
 expect_exit 0 "$PROGRAM"
-expect_text out 'Order complete: 200 bags of 50.0 g'
+expect_text out 'Order complete: 200 of 200 bags of 50.0 g'
 
 # A second run repeats the first.
 mv out first
