@@ -1,8 +1,8 @@
 // Runs the packing line. Each hopper and each bagger is a task of its own. They share the Weigher,
 // and a task that changes it nudges those that may be waiting for that change.
-import ./combination
 import ./events { Event, Events }
 import ./hardware { Mechanism }
+import ./policy
 import ./timeline { Alarms, Timeline, Turn }
 import ./weigher { Bagger, Books, Load, Order, Weigher }
 
@@ -54,7 +54,7 @@ pub fn run(setup: Setup) -> Outcome {
   with Machine = Weigher.new(setup.order, setup.hoppers), Timeline = Alarms.new(task_count) {
     timeline.run(task_count, (task, turn) => {
       if task < watchdog_task {
-        run_bagger(turn, Bagger.all[task])
+        run_bagger(turn, Bagger.all[task], setup)
       } else if task == watchdog_task {
         watch_for_stall(turn)
       } else {
@@ -109,12 +109,12 @@ fn run_hopper(turn: Turn, hopper: Size, setup: Setup) {
 }
 
 // Returns when this bagger seals the order's last bag, which stops the line.
-fn run_bagger(turn: Turn, bagger: Bagger) {
+fn run_bagger(turn: Turn, bagger: Bagger, setup: Setup) {
   loop {
     // If the other bagger has the last bag, stand by in case it's rejected.
     while not Machine.open_bag(bagger) { turn.wait(forever) }
 
-    open_gates(turn, bagger, choose_hoppers(turn, bagger))
+    open_gates(turn, bagger, choose_hoppers(turn, bagger, setup))
     weight = Machine.bag_weight(bagger)
     record(:sealed(bagger, weight, Machine.seal(bagger, Timeline.now())))
     if Machine.is_complete() { return }
@@ -124,12 +124,14 @@ fn run_bagger(turn: Turn, bagger: Bagger) {
 }
 
 // Waits until some hoppers would fill the bag. They're only sure to be free until the next wait.
-fn choose_hoppers(turn: Turn, bagger: Bagger) -> List<Size> {
+fn choose_hoppers(turn: Turn, bagger: Bagger, setup: Setup) -> List<Size> {
   loop {
-    offers = Machine.offers(sealed_by: Timeline.now() + hardware.gate_time)
-    portions = offers.map(offer => offer.load.weight)
-    if combination.lightest(portions, Machine.shortfall(bagger)) is some(found) {
-      return found.picks.map(pick => offers[pick].hopper)
+    // A load is aging once it would be halfway to the limit when its bag is sealed.
+    sealed_by = Timeline.now() + hardware.gate_time
+    aging_since = sealed_by - setup.order.max_wait / 2
+    offers = Machine.offers(sealed_by)
+    if policy.choose(offers, Machine.shortfall(bagger), aging_since) is some(choice) {
+      return choice.hoppers
     }
 
     turn.wait(forever)

@@ -42,6 +42,11 @@ test "a tight limit discards loads as they go stale, and the order is still fill
   expect Events.log.any(entry => entry.1 is :discarded(_, _))
 }
 
+test "aging loads are used before they go stale" {
+  setup = Setup { ..usual, order: Order { ..usual.order, bags: 200, max_wait: 6s } }
+  expect audited(setup).books.stale.count == 0
+}
+
 test "the line gives up if product goes stale before it settles" {
   outcome = audited(Setup { ..with_max_wait(100ms), hoppers: 8 })
   expect outcome.ending == :stalled and outcome.books.good.count == 0

@@ -1,0 +1,27 @@
+import ./grams { Portion }
+import ./weigher { Load }
+
+fn offer(hopper: Size, weight: Portion, filled_at: Duration) -> Offer {
+  Offer { hopper, load: Load { weight, filled_at } }
+}
+
+fn three_offers() -> List<Offer> { [offer(2, 12.0, 5s), offer(4, 13.5, 1s), offer(7, 13.0, 4s)] }
+
+test "while all is fresh, the least giveaway wins" {
+  expect choose(three_offers(), 25.0, aging_since: 0s) == Choice { hoppers: [2, 7], giveaway: 0.0 }
+}
+
+test "an aging load is used, even though it gives more away" {
+  expect choose(three_offers(), 25.0, aging_since: 1s) == Choice { hoppers: [2, 4], giveaway: 0.5 }
+  expect choose(three_offers(), 12.0, aging_since: 1s) == Choice { hoppers: [4], giveaway: 1.5 }
+}
+
+test "a tie goes to the older load" {
+  offers = [offer(0, 12.0, 5s), offer(1, 12.0, 3s), offer(2, 12.0, 4s)]
+  expect choose(offers, 12.0, aging_since: 0s) == Choice { hoppers: [1], giveaway: 0.0 }
+}
+
+test "there's no choice if all of the offers fall short" {
+  expect choose(three_offers(), 38.6, aging_since: each(0s, 1s)) is none
+  expect choose([], 0.1, aging_since: 0s) is none
+}
