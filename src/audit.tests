@@ -29,6 +29,7 @@ pub fn check_run(order: Order, log: [(Duration, Event)], outcome: Outcome) {
         fed.push(weight.units)
       }
       :settled(hopper) => hoppers[hopper].is_settled = true
+      :held_out(_, _) => {}
       :chose(bagger, chosen) => for hopper in chosen {
         expect hoppers[hopper].is_settled and hoppers[hopper].owner is none
         hoppers[hopper].owner = bagger

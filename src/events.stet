@@ -5,6 +5,7 @@ import ./weigher { Bagger, Verdict }
 pub type Event =
   | filled(hopper: Size, weight: Grams)
   | settled(hopper: Size)
+  | held_out(bagger: Bagger, giveaway: Grams)
   | chose(bagger: Bagger, hoppers: List<Size>)
   | released(hopper: Size)
   | discarded(hopper: Size, weight: Grams)

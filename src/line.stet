@@ -2,7 +2,7 @@
 // and a task that changes it nudges those that may be waiting for that change.
 import ./events { Event, Events }
 import ./hardware { Mechanism }
-import ./policy
+import ./policy { Choice, Patience }
 import ./timeline { Alarms, Timeline, Turn }
 import ./weigher { Bagger, Books, Load, Order, Weigher }
 
@@ -21,6 +21,7 @@ shared port Machine = Weigher {
   bag_weight,
   shortfall,
   is_expecting,
+  is_more_coming,
   is_complete,
   read_books,
 }
@@ -28,7 +29,7 @@ shared port Machine = Weigher {
 // Any 8 portions fill a bag. 32 is the largest common machine, and keeps the search quick.
 pub type HopperCount = Int where 8 <= it <= 32
 
-pub data Setup { order: Order, hoppers: HopperCount, seed: Int }
+pub data Setup { order: Order, hoppers: HopperCount, patience: Patience, seed: Int }
 
 pub type Ending = complete | stalled
 
@@ -123,19 +124,32 @@ fn run_bagger(turn: Turn, bagger: Bagger, setup: Setup) {
   }
 }
 
-// Waits until some hoppers would fill the bag. They're only sure to be free until the next wait.
+// Waits until some hoppers would fill the bag, and then perhaps for better ones. Nothing is set
+// aside meanwhile, and the answer is only sure to be free until the next wait.
 fn choose_hoppers(turn: Turn, bagger: Bagger, setup: Setup) -> List<Size> {
+  var first_chance: Duration? = none
   loop {
-    // A load is aging once it would be halfway to the limit when its bag is sealed.
-    sealed_by = Timeline.now() + hardware.gate_time
-    aging_since = sealed_by - setup.order.max_wait / 2
-    offers = Machine.offers(sealed_by)
-    if policy.choose(offers, Machine.shortfall(bagger), aging_since) is some(choice) {
+    choice = best_choice(bagger, setup.order) else {
+      turn.wait(forever)
+      continue
+    }
+
+    since = first_chance else Timeline.now()
+    first_chance = since
+    if not setup.patience.holds_out(choice, Timeline.now() - since, Machine.is_more_coming()) {
       return choice.hoppers
     }
 
-    turn.wait(forever)
+    record(:held_out(bagger, choice.giveaway))
+    turn.wait(since + setup.patience.limit)
   }
+}
+
+fn best_choice(bagger: Bagger, order: Order) -> Choice? {
+  // A load is aging once it would be halfway to the limit when its bag is sealed.
+  sealed_by = Timeline.now() + hardware.gate_time
+  aging_since = sealed_by - order.max_wait / 2
+  policy.choose(Machine.offers(sealed_by), Machine.shortfall(bagger), aging_since)
 }
 
 // Has the hoppers open their gates, all at once, and waits to hear from each of them.

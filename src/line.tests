@@ -3,7 +3,12 @@ import ./grams { Grams }
 
 with Events = Recorder {}
 
-const usual = Setup { order: Order { bags: 40, label: 50.0, max_wait: 20s }, hoppers: 16, seed: 1 }
+const usual = Setup {
+  order: Order { bags: 40, label: 50.0, max_wait: 20s },
+  hoppers: 16,
+  patience: Patience { limit: 400ms, good_enough: 0.1 },
+  seed: 1,
+}
 
 fn for_bags(bags: Int) -> Setup { Setup { ..usual, order: Order { ..usual.order, bags } } }
 
@@ -52,6 +57,21 @@ test "the line gives up if product goes stale before it settles" {
   expect outcome.ending == :stalled and outcome.books.good.count == 0
 }
 
+test "patience saves at least a quarter of the giveaway, and takes longer" {
+  patient = audited(for_bags(100))
+  hasty = audited(Setup { ..for_bags(100), patience: Patience { ..usual.patience, limit: 0s } })
+  expect not Events.log.any(entry => entry.1 is :held_out(_, _))
+
+  labels: Grams = 5000.0
+  expect (patient.books.good.weight - labels) * 4 < (hasty.books.good.weight - labels) * 3
+  expect patient.elapsed > hasty.elapsed
+}
+
+test "endless patience ends when every hopper has settled" {
+  patience = Patience { limit: forever, good_enough: 0.0 }
+  expect audited(Setup { ..usual, hoppers: 8, patience }).ending == :complete
+}
+
 type FewBags = Int where 1 <= it <= 12
 type LabelTenths = Int where 1 <= it <= 1_000_000
 
@@ -62,5 +82,5 @@ test "any line keeps the rules" (
   seed: Int,
 ) {
   order = Order { bags, label: Grams.units(label), max_wait: 20s }
-  expect audited(Setup { order, hoppers, seed }).books.good.count == bags
+  expect audited(Setup { ..usual, order, hoppers, seed }).books.good.count == bags
 }

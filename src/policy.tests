@@ -12,8 +12,10 @@ test "while all is fresh, the least giveaway wins" {
 }
 
 test "an aging load is used, even though it gives more away" {
-  expect choose(three_offers(), 25.0, aging_since: 1s) == Choice { hoppers: [2, 4], giveaway: 0.5 }
-  expect choose(three_offers(), 12.0, aging_since: 1s) == Choice { hoppers: [4], giveaway: 1.5 }
+  expect choose(three_offers(), 25.0, aging_since: 1s)
+    == Choice { hoppers: [2, 4], giveaway: 0.5, has_aging_load: true }
+  expect choose(three_offers(), 12.0, aging_since: 1s)
+    == Choice { hoppers: [4], giveaway: 1.5, has_aging_load: true }
 }
 
 test "a tie goes to the older load" {
@@ -24,4 +26,14 @@ test "a tie goes to the older load" {
 test "there's no choice if all of the offers fall short" {
   expect choose(three_offers(), 38.6, aging_since: each(0s, 1s)) is none
   expect choose([], 0.1, aging_since: 0s) is none
+}
+
+test "a bagger holds out only while that may pay" {
+  patience = Patience { limit: 400ms, good_enough: 0.1 }
+  poor = Choice { hoppers: [0], giveaway: 0.2 }
+  expect patience.holds_out(poor, waited: 399ms, is_more_coming: true)
+  expect not patience.holds_out(poor, waited: 400ms, is_more_coming: true)
+  expect not patience.holds_out(poor, waited: 0s, is_more_coming: false)
+  expect not patience.holds_out(Choice { ..poor, giveaway: 0.1 }, 0s, true)
+  expect not patience.holds_out(Choice { ..poor, has_aging_load: true }, 0s, true)
 }

@@ -43,6 +43,8 @@ pub fn trace_line(time: Duration, event: Event) -> Text {
   what = match event {
     :filled(hopper, weight) => "hopper {number(hopper)} is filled with {in_grams(weight)}"
     :settled(hopper) => "hopper {number(hopper)} has settled"
+    :held_out(bagger, giveaway) =>
+      "{bagger.name} bagger waits for better than {in_grams(giveaway)} over"
     :chose(bagger, hoppers) =>
       "{bagger.name} bagger takes {hoppers.sorted().map(hopper => number(hopper)).join(" + ")}"
     :released(hopper) => "hopper {number(hopper)} drops its load"

@@ -279,4 +279,9 @@ pub fn Weigher.offers(self, sealed_by: Duration) -> List<Offer> {
   offers
 }
 
+// Returns whether any hopper is on its way to being offered.
+pub fn Weigher.is_more_coming(self) -> Bool {
+  @hoppers.any(hopper => hopper is :empty | :settling(_))
+}
+
 pub fn Weigher.read_books(self) -> Books { @books }
