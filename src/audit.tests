@@ -39,6 +39,12 @@ pub fn check_run(order: Order, log: [(Duration, Event)], outcome: Outcome) {
         owner = chips.owner else panic("a hopper was released without a promise")
         bags.get_or_insert(owner, []).push(chips)
       }
+      :stuck(hopper) => {
+        expect hoppers[hopper].owner is not none
+        hoppers[hopper].owner = none
+        hoppers[hopper].is_settled = false
+      }
+      :freed(hopper) => expect not hoppers[hopper].is_settled
       :discarded(hopper, weight) => {
         chips = hoppers.swap_remove(hopper) else panic("an empty hopper was discarded")
         expect time - chips.since > order.max_wait and chips.owner is none
@@ -68,6 +74,7 @@ pub fn check_run(order: Order, log: [(Duration, Event)], outcome: Outcome) {
   books = outcome.books
   expect good.size <= order.bags
   expect (outcome.ending is :complete) == (good.size == order.bags)
+  expect books.stuck_gates == log.count(entry => entry.1 is :stuck(_))
   expect tenths_of(books.stale) == total(stale)
   expect tenths_of(books.left_over) == total(left_over)
   expect tenths_of(books.fed) == total(fed)

@@ -8,6 +8,8 @@ pub type Event =
   | held_out(bagger: Bagger, giveaway: Grams)
   | chose(bagger: Bagger, hoppers: List<Size>)
   | released(hopper: Size)
+  | stuck(hopper: Size)
+  | freed(hopper: Size)
   | discarded(hopper: Size, weight: Grams)
   | sealed(bagger: Bagger, weight: Grams, verdict: Verdict)
 

@@ -5,8 +5,13 @@ import ./grams { Grams, Portion }
 // After a bag is sealed, its bagger takes this long to form the next.
 pub const forming_time = 1s
 
-// A gate that works drops its load within this time.
-pub const gate_time = 200ms
+// A gate that hasn't dropped its load by this time is known to be stuck.
+pub const gate_time = 400ms
+
+// A bag with product in it can be held open this long for a top-up.
+pub const hold_time = 1s
+
+pub type Percent = Int where 0 <= it <= 100
 
 // One hopper's feeder, scale and gate. Each hopper has random numbers of its own.
 pub type Mechanism { rng: random.Rng }
@@ -26,7 +31,12 @@ pub fn Mechanism.feeding_time(edit self) -> Duration { @time_between(300ms, 600m
 
 pub fn Mechanism.settling_time(edit self) -> Duration { @time_between(250ms, 900ms) }
 
-pub fn Mechanism.opening_time(edit self) -> Duration { @time_between(120ms, gate_time) }
+pub fn Mechanism.opening_time(edit self) -> Duration { @time_between(120ms, 200ms) }
+
+pub fn Mechanism.sticks(edit self, chance: Percent) -> Bool { @rng.below(100) < chance }
+
+// This is how long it takes for someone to come and free a stuck gate.
+pub fn Mechanism.freeing_time(edit self) -> Duration { @time_between(2s, 25s) }
 
 fn Mechanism.time_between(edit self, least: Duration, most: Duration) -> Duration {
   Duration.from_ms(@rng.between(least.ms(), most.ms()))

@@ -1,7 +1,7 @@
 // Runs the packing line. Each hopper and each bagger is a task of its own. They share the Weigher,
 // and a task that changes it nudges those that may be waiting for that change.
 import ./events { Event, Events }
-import ./hardware { Mechanism }
+import ./hardware { Mechanism, Percent }
 import ./policy { Choice, Patience }
 import ./timeline { Alarms, Timeline, Turn }
 import ./weigher { Bagger, Books, Load, Order, Weigher }
@@ -13,6 +13,8 @@ shared port Machine = Weigher {
   open_bag,
   promise,
   release,
+  jam,
+  unjam,
   seal,
   discard_if_stale,
   drain,
@@ -20,6 +22,7 @@ shared port Machine = Weigher {
   offers,
   bag_weight,
   shortfall,
+  fresh_until,
   is_expecting,
   is_more_coming,
   is_complete,
@@ -29,7 +32,13 @@ shared port Machine = Weigher {
 // Any 8 portions fill a bag. 32 is the largest common machine, and keeps the search quick.
 pub type HopperCount = Int where 8 <= it <= 32
 
-pub data Setup { order: Order, hoppers: HopperCount, patience: Patience, seed: Int }
+pub data Setup {
+  order: Order,
+  hoppers: HopperCount,
+  patience: Patience,
+  stuck_chance: Percent,
+  seed: Int,
+}
 
 pub type Ending = complete | stalled
 
@@ -100,12 +109,27 @@ fn run_hopper(turn: Turn, hopper: Size, setup: Setup) {
         turn.wait(load.filled_at + setup.order.max_wait + 1ms)
       }
       :promised(_, _) => {
-        turn.sleep(mechanism.opening_time())
-        Machine.release(hopper)
-        record(:released(hopper))
+        try_gate(turn, hopper, edit mechanism, setup.stuck_chance)
         nudge_baggers()
       }
+      :stuck(_) => {
+        turn.sleep(mechanism.freeing_time())
+        Machine.unjam(hopper)
+        record(:freed(hopper))
+      }
     }
+  }
+}
+
+fn try_gate(turn: Turn, hopper: Size, edit mechanism: Mechanism, stuck_chance: Percent) {
+  if mechanism.sticks(stuck_chance) {
+    turn.sleep(hardware.gate_time)
+    Machine.jam(hopper)
+    record(:stuck(hopper))
+  } else {
+    turn.sleep(mechanism.opening_time())
+    Machine.release(hopper)
+    record(:released(hopper))
   }
 }
 
@@ -115,7 +139,7 @@ fn run_bagger(turn: Turn, bagger: Bagger, setup: Setup) {
     // If the other bagger has the last bag, stand by in case it's rejected.
     while not Machine.open_bag(bagger) { turn.wait(forever) }
 
-    open_gates(turn, bagger, choose_hoppers(turn, bagger, setup))
+    fill_bag(turn, bagger, setup)
     weight = Machine.bag_weight(bagger)
     record(:sealed(bagger, weight, Machine.seal(bagger, Timeline.now())))
     if Machine.is_complete() { return }
@@ -124,13 +148,28 @@ fn run_bagger(turn: Turn, bagger: Bagger, setup: Setup) {
   }
 }
 
-// Waits until some hoppers would fill the bag, and then perhaps for better ones. Nothing is set
-// aside meanwhile, and the answer is only sure to be free until the next wait.
-fn choose_hoppers(turn: Turn, bagger: Bagger, setup: Setup) -> List<Size> {
+// If a stuck gate leaves the bag short, this tops it up from other hoppers. It gives up when the
+// bag can't be held any longer, or what's in it would go stale first.
+fn fill_bag(turn: Turn, bagger: Bagger, setup: Setup) {
+  var deadline = forever
+  while Machine.shortfall(bagger) > 0 {
+    hoppers = choose_hoppers(turn, bagger, setup, deadline) else return
+    open_gates(turn, bagger, hoppers)
+    if Machine.fresh_until(bagger) is some(fresh_until) {
+      deadline =
+        min(deadline, min(Timeline.now() + hardware.hold_time, fresh_until - hardware.gate_time))
+    }
+  }
+}
+
+// Waits until some hoppers would fill the bag, and then perhaps for better ones. Returns none if
+// there are none by the deadline. Nothing is set aside meanwhile, and the answer is only sure to be
+// free until the next wait.
+fn choose_hoppers(turn: Turn, bagger: Bagger, setup: Setup, deadline: Duration) -> List<Size>? {
   var first_chance: Duration? = none
-  loop {
+  while Timeline.now() < deadline {
     choice = best_choice(bagger, setup.order) else {
-      turn.wait(forever)
+      turn.wait(deadline)
       continue
     }
 
@@ -141,8 +180,11 @@ fn choose_hoppers(turn: Turn, bagger: Bagger, setup: Setup) -> List<Size> {
     }
 
     record(:held_out(bagger, choice.giveaway))
-    turn.wait(since + setup.patience.limit)
+    turn.wait(min(since + setup.patience.limit, deadline))
   }
+
+  // At the deadline itself, anything that fills the bag will do.
+  if Timeline.now() == deadline { best_choice(bagger, setup.order)?.hoppers } else { none }
 }
 
 fn best_choice(bagger: Bagger, order: Order) -> Choice? {

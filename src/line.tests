@@ -7,6 +7,7 @@ const usual = Setup {
   order: Order { bags: 40, label: 50.0, max_wait: 20s },
   hoppers: 16,
   patience: Patience { limit: 400ms, good_enough: 0.1 },
+  stuck_chance: 0,
   seed: 1,
 }
 
@@ -72,6 +73,23 @@ test "endless patience ends when every hopper has settled" {
   expect audited(Setup { ..usual, hoppers: 8, patience }).ending == :complete
 }
 
+test "most bags that a stuck gate leaves short are topped up" {
+  outcome = audited(Setup { ..for_bags(100), stuck_chance: 2 })
+  expect outcome.ending == :complete
+  expect outcome.books.stuck_gates >= 5
+    and outcome.books.rejected.count * 3 < outcome.books.stuck_gates
+}
+
+test "a bag that can't be topped up is rejected, and made again" {
+  outcome = audited(Setup { ..usual, stuck_chance: 30 })
+  expect outcome.ending == :complete and outcome.books.rejected.count > 0
+}
+
+test "the line gives up if every gate sticks, and rejects no empty bags" {
+  outcome = audited(Setup { ..usual, stuck_chance: 100 })
+  expect outcome.ending == :stalled and outcome.books.rejected.count == 0
+}
+
 type FewBags = Int where 1 <= it <= 12
 type LabelTenths = Int where 1 <= it <= 1_000_000
 
@@ -83,4 +101,24 @@ test "any line keeps the rules" (
 ) {
   order = Order { bags, label: Grams.units(label), max_wait: 20s }
   expect audited(Setup { ..usual, order, hoppers, seed }).books.good.count == bags
+}
+
+type Millis = Int where 1 <= it <= 6000
+
+// These settings can make an order impossible, so the line may stall.
+test "a troubled line keeps the rules" (
+  bags: FewBags,
+  hoppers: HopperCount,
+  max_wait: Millis,
+  patience: Millis,
+  stuck_chance: Percent,
+  seed: Int,
+) {
+  _ = audited(Setup {
+    order: Order { ..usual.order, bags, max_wait: Duration.from_ms(max_wait) },
+    hoppers,
+    patience: Patience { ..usual.patience, limit: Duration.from_ms(patience) },
+    stuck_chance,
+    seed,
+  })
 }

@@ -2,6 +2,7 @@ import cli
 import io
 import ./events { Event, Events }
 import ./grams { Grams }
+import ./hardware { Percent }
 import ./line { HopperCount, Setup }
 import ./policy { Patience }
 import ./report
@@ -15,12 +16,14 @@ data Options {
   max_wait: MaxWait = 20s,      // how long product may wait before it's stale
   patience: Delay = 400ms,      // how long a bagger may wait for a better combination
   good_enough: Giveaway = 0.1,  // the giveaway that a bagger takes without waiting
+  stuck: Percent = 1,           // the chance that a gate sticks when it's opened
   seed: Int = 1,                // the same seed and options give the same run
   trace: Bool,                  // print each thing that happens
 }
 
 Options is cli.Cli {
   label as "--label GRAMS", good_enough as "--good-enough GRAMS"
+  stuck as "--stuck PERCENT"
 }
 
 type Label = Grams where 0.1 <= it <= 100_000
@@ -33,6 +36,7 @@ fn Options.setup(self) -> Setup {
     order: Order { bags: @bags, label: @label, max_wait: @max_wait },
     hoppers: @hoppers,
     patience: Patience { limit: @patience, good_enough: @good_enough },
+    stuck_chance: @stuck,
     seed: @seed,
   }
 }

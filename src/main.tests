@@ -20,6 +20,7 @@ test "an option that's out of range is refused by name" with scenarios {
     ("--hoppers", "7"),
     ("--hoppers", "33"),
     ("--max-wait", "0s"),
+    ("--stuck", "101"),
     ("--patience", "-1s"),
     ("--good-enough", "-0.1"),
   )

@@ -16,7 +16,14 @@ pub fn summary(order: Order, outcome: Outcome) -> Text {
   ]
 
   lines = unicode.format_table(rows, [:left, :right, :right])
-  "{heading(order, outcome)}\n\n{lines}\n{giveaway_line(order, books.good)}\n"
+  """
+    {heading(order, outcome)}
+
+    {lines}
+    Stuck gates: {books.stuck_gates.with_commas()}
+    {giveaway_line(order, books.good)}
+
+    """
 }
 
 fn heading(order: Order, outcome: Outcome) -> Text {
@@ -48,6 +55,8 @@ pub fn trace_line(time: Duration, event: Event) -> Text {
     :chose(bagger, hoppers) =>
       "{bagger.name} bagger takes {hoppers.sorted().map(hopper => number(hopper)).join(" + ")}"
     :released(hopper) => "hopper {number(hopper)} drops its load"
+    :stuck(hopper) => "hopper {number(hopper)} has a stuck gate"
+    :freed(hopper) => "hopper {number(hopper)} has its gate freed"
     :discarded(hopper, weight) => "hopper {number(hopper)} discards {in_grams(weight)} as stale"
     :sealed(bagger, weight, verdict) => {
       fate = if verdict is :good { "good" } else { "rejected as {verdict.name}" }

@@ -9,6 +9,7 @@ test "a complete order" {
     rejected: Tally { count: 1, weight: 38.1 },
     stale: Tally { count: 2, weight: 24.8 },
     left_over: Tally { count: 7, weight: 87.4 },
+    stuck_gates: 3,
   }
 
   expect summary(order, Outcome { ending: :complete, books, elapsed: 25250ms }) == """
@@ -20,6 +21,7 @@ test "a complete order" {
     Fresh loads left over    7     87.4 g
     Loads fed              172  2,153.5 g
 
+    Stuck gates: 3
     Given away: 3.2 g (0.16% over the labels)
 
     """

@@ -17,12 +17,12 @@ pub data Load { weight: Portion, filled_at: Duration }
 
 pub fn Order.is_stale(self, load: Load, now: Duration) -> Bool { now - load.filled_at > @max_wait }
 
-pub type Hopper = empty | settling(Load) | ready(Load) | promised(Load, Bagger)
+pub type Hopper = empty | settling(Load) | ready(Load) | promised(Load, Bagger) | stuck(Load)
 
 pub fn Hopper.load(self) -> Load? {
   match self {
     :empty => none
-    :settling(load) | :ready(load) | :promised(load, _) => load
+    :settling(load) | :ready(load) | :promised(load, _) | :stuck(load) => load
   }
 }
 
@@ -50,6 +50,7 @@ pub data Books {
   rejected: Tally = Tally {},
   stale: Tally = Tally {},      // These loads were discarded, and aren't in any sealed bag.
   left_over: Tally = Tally {},  // These loads were still fresh when the line stopped.
+  stuck_gates: Size = 0,
 }
 
 pub type Weigher {
@@ -117,9 +118,10 @@ spec fn one_if_open(bag: Bag?) -> Int {
 spec fn may_become(before: Hopper, after: Hopper) -> Bool {
   before == after or match after {
     :empty => true
-    :settling(_) => before is :empty
+    :settling(load) => before is :empty or before == :stuck(load)
     :ready(load) => before == :settling(load)
     :promised(load, _) => before == :ready(load)
+    :stuck(load) => before is :promised(held, _) and held == load
   }
 }
 
@@ -177,6 +179,19 @@ pub fn Weigher.release(edit self, hopper: Size) {
   edit bag = @bags[Int(bagger)] else panic("a promise is to an open bag")
   bag.loads.push(load)
   @hoppers[hopper] = :empty
+}
+
+// Ends a promise that the hopper couldn't keep. The load stays in it, and goes on aging.
+pub fn Weigher.jam(edit self, hopper: Size) {
+  :promised(load, _) = @hoppers[hopper] else panic("only a promised hopper tries its gate")
+  @hoppers[hopper] = :stuck(load)
+  @books.stuck_gates += 1
+}
+
+// Freeing a gate shakes the scale, so the hopper has to settle again.
+pub fn Weigher.unjam(edit self, hopper: Size) {
+  :stuck(load) = @hoppers[hopper] else panic("only a stuck gate is freed")
+  @hoppers[hopper] = :settling(load)
 }
 
 pub fn Weigher.is_expecting(self, bagger: Bagger) -> Bool {
@@ -264,6 +279,12 @@ pub fn Weigher.bag_weight(self, bagger: Bagger) -> Grams {
 
 // Returns what the bagger's open bag still needs, which is 0 or less once it's full.
 pub fn Weigher.shortfall(self, bagger: Bagger) -> Grams { @order.label - @bag_weight(bagger) }
+
+// Returns the last time at which the bagger's bag is all fresh, or none while it's empty.
+pub fn Weigher.fresh_until(self, bagger: Bagger) -> Duration? {
+  bag = @bags[Int(bagger)] else panic("only an open bag can go stale")
+  bag.loads.map(load => load.filled_at + @order.max_wait).min()
+}
 
 pub data Offer { hopper: Size, load: Load }
 

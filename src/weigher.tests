@@ -82,3 +82,16 @@ test "draining tells stale product from fresh, in hoppers and in open bags" {
   expect weigher.books.stale == Tally { count: 3, weight: 7.0 }
   expect weigher.books.left_over == Tally { count: 1, weight: 8.0 }
 }
+
+test "a stuck hopper keeps its load, and settles again before it's used" {
+  var weigher = settled([9.0])
+  expect weigher.open_bag(:left) and weigher.promise(0, :left)
+  weigher.jam(0)
+  expect not weigher.is_expecting(:left) and weigher.shortfall(:left) == 25.0
+  expect not weigher.promise(0, :left)
+  weigher.unjam(0)
+  expect not weigher.promise(0, :left)
+  weigher.settle(0)
+  expect weigher.offers(10s) == [Offer { hopper: 0, load: Load { weight: 9.0, filled_at: 0s } }]
+  expect weigher.offers(10s + 1us).is_empty()
+}
