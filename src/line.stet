@@ -1,9 +1,10 @@
 // Runs the packing line. Each hopper and each bagger is a task of its own. They share the Weigher,
 // and a task that changes it nudges those that may be waiting for that change.
+import tasks
 import ./events { Event, Events }
 import ./hardware { Mechanism, Percent }
 import ./policy { Choice, Patience }
-import ./timeline { Alarms, Timeline, Turn }
+import ./timeline { Alarms, Speed, Timeline, Turn }
 import ./weigher { Bagger, Books, Load, Order, Weigher }
 
 // allow(slow-guard): Sealing a bag checks each hopper for a promise, and there are at most 32.
@@ -38,9 +39,10 @@ pub data Setup {
   patience: Patience,
   stuck_chance: Percent,
   seed: Int,
+  speed: Speed? = none,
 }
 
-pub type Ending = complete | stalled
+pub type Ending = complete | stalled | interrupted
 
 pub data Outcome { ending: Ending, books: Books, elapsed: Duration }
 
@@ -59,10 +61,11 @@ fn nudge_baggers() {
 
 fn record(event: Event) { Events.record(Timeline.now(), event) }
 
+// A cancel stops the line early, and the outcome still accounts for all that was fed.
 pub fn run(setup: Setup) -> Outcome {
   task_count = first_hopper_task + setup.hoppers
   with Machine = Weigher.new(setup.order, setup.hoppers), Timeline = Alarms.new(task_count) {
-    timeline.run(task_count, (task, turn) => {
+    timeline.run(task_count, setup.speed, (task, turn) => {
       if task < watchdog_task {
         run_bagger(turn, Bagger.all[task], setup)
       } else if task == watchdog_task {
@@ -73,7 +76,14 @@ pub fn run(setup: Setup) -> Outcome {
     })
 
     Machine.drain(Timeline.now())
-    ending: Ending = if Machine.is_complete() { :complete } else { :stalled }
+    ending: Ending = if Machine.is_complete() {
+      :complete
+    } else if tasks.is_canceled() {
+      :interrupted
+    } else {
+      :stalled
+    }
+
     Outcome { ending, books: Machine.read_books(), elapsed: Timeline.now() }
   }
 }

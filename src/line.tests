@@ -122,3 +122,9 @@ test "a troubled line keeps the rules" (
     seed,
   })
 }
+
+test "the books balance wherever the line is interrupted" {
+  setup = Setup { ..usual, stuck_chance: 20, speed: 1 }
+  outcome = tasks.limit_waits(130ms * each(0..30), () => audited(setup))
+  expect outcome.ending == :interrupted
+}

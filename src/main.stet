@@ -1,11 +1,13 @@
 import cli
 import io
+import sockets
 import ./events { Event, Events }
 import ./grams { Grams }
 import ./hardware { Percent }
-import ./line { HopperCount, Setup }
+import ./line { HopperCount, Outcome, Setup }
 import ./policy { Patience }
 import ./report
+import ./timeline { Speed }
 import ./weigher { BagCount, Order }
 
 // Fills an order of snack bags on a simulated weigher with two baggers.
@@ -18,6 +20,7 @@ data Options {
   good_enough: Giveaway = 0.1,  // the giveaway that a bagger takes without waiting
   stuck: Percent = 1,           // the chance that a gate sticks when it's opened
   seed: Int = 1,                // the same seed and options give the same run
+  speed: Speed?,                // run at N times real time, and not flat out
   trace: Bool,                  // print each thing that happens
 }
 
@@ -38,6 +41,7 @@ fn Options.setup(self) -> Setup {
     patience: Patience { limit: @patience, good_enough: @good_enough },
     stuck_chance: @stuck,
     seed: @seed,
+    speed: @speed,
   }
 }
 
@@ -52,13 +56,26 @@ Trace is Events {
 fn main() -> u8 {
   options = cli.read<Options>("weigh") catch e { return cli.report(e) }
   setup = options.setup()
-  outcome = with Events = Trace { is_on: options.trace } { line.run(setup) }
-  io.write_stdout(report.summary(setup.order, outcome)) catch e {
+  (outcome, received) = sockets.until_signal([:int, :term, :hup], 5s, () => {
+    with Events = Trace { is_on: options.trace } { line.run(setup) }
+  })
+
+  // If the trace's reader has gone, there's nobody to read the report.
+  if received is some(:pipe) { Signals.exit_with_signal(:pipe) }
+  exit_code = print_report(setup.order, outcome)
+  if received is some(signal) { Signals.exit_with_signal(signal) }
+  exit_code
+}
+
+// Returns the exit code.
+fn print_report(order: Order, outcome: Outcome) -> u8 {
+  io.write_stdout(report.summary(order, outcome)) catch e {
     return io.report(3, "weigh: the report was lost: {e}")
   }
 
   match outcome.ending {
     :complete => 0
     :stalled => io.report(1, "weigh: gave up, since no good bag was made in {line.stall_time}")
+    :interrupted => 1
   }
 }

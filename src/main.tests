@@ -21,6 +21,7 @@ test "an option that's out of range is refused by name" with scenarios {
     ("--hoppers", "33"),
     ("--max-wait", "0s"),
     ("--stuck", "101"),
+    ("--speed", "0"),
     ("--patience", "-1s"),
     ("--good-enough", "-0.1"),
   )
@@ -54,5 +55,21 @@ test "an order that can't be filled is reported, and is an error" with scenarios
     expect ran.stdout.starts_with("Order stalled: 0 of 200 bags of 50.0 g in 600.000 s\n")
     expect ran.stdout.ends_with("Given away: 0.0 g\n")
     expect ran.stderr == "weigh: gave up, since no good bag was made in 600s\n"
+  })
+}
+
+test "the speed doesn't change the report" with scenarios {
+  with_tool(() => {
+    expect run_command("--bags 5 --speed 2") == run_command("--bags 5")
+  })
+}
+
+test "Ctrl-C stops the line, and reports what was made" with scenarios {
+  with_tool(() => {
+    process = start_command("--speed 1")
+    expect process.wait_for_exit(5s) is none
+    process.signal(:int)
+    expect process.wait_for_exit(1s) == 130
+    expect process.stdout().starts_with("Order interrupted: ")
   })
 }

@@ -30,14 +30,18 @@ fn Alarms.end_turn(edit self, until: Duration) {
 // The run was canceled, or another task ended it.
 pub data Stopped {}
 
+// This many simulated seconds pass in each real one.
+pub type Speed = Int where it >= 1
+
 // One task's place in the timeline.
-pub type Turn { task: Size }
+pub type Turn { task: Size, speed: Speed?, started: MonotonicTime }
 
 // Runs `work` in `task_count` tasks, which has to be the number that the Alarms were made for. The
-// first task to return stops the others.
-pub fn run(task_count: Size, work: concurrent fn(Size, Turn) fails Stopped) {
+// first task to return stops the others. With no speed, they run as fast as they can.
+pub fn run(task_count: Size, speed: Speed?, work: concurrent fn(Size, Turn) fails Stopped) {
+  started = Clock.monotonic()
   tasks.each_index(task_count, task => {
-    turn = Turn { task }
+    turn = Turn { task, speed, started }
     {
       turn.come()
       work(task, turn)
@@ -64,4 +68,9 @@ fn Turn.come(self) {
 
   // A task that gets one turn after another never really waits, so it has to look for a cancel.
   if not has_come or not tasks.yield_now() { fail Stopped {} }
+
+  if @speed is some(speed) {
+    ahead = @started + Timeline.now() / speed - Clock.monotonic()
+    if ahead > 0s and tasks.sleep(ahead) is not :woke { fail Stopped {} }
+  }
 }

@@ -1,3 +1,5 @@
+import sim
+
 shared port Diary = Entries { add, all }
 
 type Entries { lines: List<Text> = [] }
@@ -12,7 +14,7 @@ fn note(task: Size) { Diary.add("{task} at {Timeline.now().ms()}") }
 
 test "sleeps overlap, and end in the same order however the tasks are scheduled" {
   periods = [500ms, 200ms, 300ms]
-  simulate(only: [], () => run(3, (task, turn) => {
+  simulate(only: [], () => run(3, none, (task, turn) => {
     for _ in 0..3 {
       turn.sleep(periods[task])
       note(task)
@@ -24,7 +26,7 @@ test "sleeps overlap, and end in the same order however the tasks are scheduled"
 }
 
 test "a nudge ends a wait, but not a sleep" {
-  run(3, (task, turn) => {
+  run(3, none, (task, turn) => {
     if task == 0 {
       turn.sleep(100ms)
       Timeline.nudge(1)
@@ -38,4 +40,11 @@ test "a nudge ends a wait, but not a sleep" {
   })
 
   expect Diary.all() == ["1 at 100", "2 at 1000"]
+}
+
+test "a speed ties simulated time to the real clock" {
+  sim.set_max_delay(0ms)
+  started = Clock.monotonic()
+  run(3, 20, (_, turn) => for _ in 0..6 { turn.sleep(10s) })
+  expect Timeline.now() == 1m and Clock.monotonic() - started == 3s
 }

@@ -31,3 +31,15 @@ expect_text err --hoppers
 
 expect_exit 0 "$PROGRAM" --help
 expect_text out usage
+
+# A signal stops a line that's running flat out, and there's still a report.
+expect_exit 143 timeout --preserve-status 2 "$PROGRAM" --bags 1000000000
+expect_text out 'Order interrupted'
+
+# So does a reader that goes away, with no report.
+"$PROGRAM" --bags 1000000000 --trace | head -n 1 > out
+expect_text out 'is filled with'
+
+# The most hoppers and the finest weights make for the longest search.
+expect_exit 0 "$PROGRAM" --bags 1000 --hoppers 32 --label 100000
+expect_text out 'Order complete: 1,000 of 1,000 bags'
