@@ -2,6 +2,7 @@
 // and a task that changes it nudges those that may be waiting for that change.
 import tasks
 import ./events { Event, Events }
+import ./grams { Grams }
 import ./hardware { Mechanism, Percent }
 import ./policy { Choice, Patience }
 import ./timeline { Alarms, Speed, Timeline, Turn }
@@ -176,7 +177,7 @@ fn fill_bag(turn: Turn, bagger: Bagger, setup: Setup) {
 // there are none by the deadline. Nothing is set aside meanwhile, and the answer is only sure to be
 // free until the next wait.
 fn choose_hoppers(turn: Turn, bagger: Bagger, setup: Setup, deadline: Duration) -> List<Size>? {
-  var first_chance: Duration? = none
+  var first_chance: Duration? = none, passed_over: Grams? = none
   while Timeline.now() < deadline {
     choice = best_choice(bagger, setup.order) else {
       turn.wait(deadline)
@@ -189,7 +190,8 @@ fn choose_hoppers(turn: Turn, bagger: Bagger, setup: Setup, deadline: Duration) 
       return choice.hoppers
     }
 
-    record(:held_out(bagger, choice.giveaway))
+    if passed_over != choice.giveaway { record(:held_out(bagger, choice.giveaway)) }
+    passed_over = choice.giveaway
     turn.wait(min(since + setup.patience.limit, deadline))
   }
 

@@ -1,5 +1,4 @@
 import ./audit { Recorder }
-import ./grams { Grams }
 
 with Events = Recorder {}
 
@@ -66,6 +65,12 @@ test "patience saves at least a quarter of the giveaway, and takes longer" {
   labels: Grams = 5000.0
   expect (patient.books.good.weight - labels) * 4 < (hasty.books.good.weight - labels) * 3
   expect patient.elapsed > hasty.elapsed
+}
+
+test "a bagger that goes on waiting only says so when its best choice changes" {
+  _ = audited(for_bags(1))
+  waits = Events.log.map(entry => entry.1).filter(event => event is :held_out(_, _))
+  expect waits.size > 0 and (every at in 1..waits.size { waits[at] != waits[at - 1] })
 }
 
 test "endless patience ends when every hopper has settled" {
