@@ -10,7 +10,13 @@ pub Recorder is Events {
   fn record(edit self, time: Duration, event: Event) { @log.push((time, event)) }
 }
 
-data Chips { tenths: Int, since: Duration, is_settled: Bool = false, owner: Bagger? = none }
+data Chips { tenths: Int, since: Duration, settled_at: Duration? = none, owner: Bagger? = none }
+
+// A stale load should be discarded within a millisecond, or else as soon as its hopper settles.
+fn is_overdue(chips: Chips, order: Order, time: Duration) -> Bool {
+  settled_at = chips.settled_at else return false
+  time > settled_at and time - chips.since > order.max_wait + 1ms
+}
 
 fn tenths_of(tally: Tally) -> (Int, Int) { (tally.count, tally.weight.units) }
 
@@ -22,16 +28,20 @@ pub fn check_run(order: Order, log: [(Duration, Event)], outcome: Outcome) {
   var hoppers = Map<Int, Chips>(), bags = Map<Bagger, List<Chips>>()
   var fed = List<Int>(), good = List<Int>(), rejected = List<Int>(), stale = List<Int>()
   for (time, event) in log {
+    expect not hoppers.any((_, chips) => is_overdue(chips, order, time))
     match event {
       :filled(hopper, weight) => {
         expect not hoppers.has(hopper)
         hoppers[hopper] = Chips { tenths: weight.units, since: time }
         fed.push(weight.units)
       }
-      :settled(hopper) => hoppers[hopper].is_settled = true
+      :settled(hopper) => {
+        expect time - hoppers[hopper].since >= 250ms  // No scale settles faster than this.
+        hoppers[hopper].settled_at = time
+      }
       :held_out(_, _) => {}
       :chose(bagger, chosen) => for hopper in chosen {
-        expect hoppers[hopper].is_settled and hoppers[hopper].owner is none
+        expect hoppers[hopper].settled_at is not none and hoppers[hopper].owner is none
         hoppers[hopper].owner = bagger
       }
       :released(hopper) => {
@@ -42,9 +52,9 @@ pub fn check_run(order: Order, log: [(Duration, Event)], outcome: Outcome) {
       :stuck(hopper) => {
         expect hoppers[hopper].owner is not none
         hoppers[hopper].owner = none
-        hoppers[hopper].is_settled = false
+        hoppers[hopper].settled_at = none
       }
-      :freed(hopper) => expect not hoppers[hopper].is_settled
+      :freed(hopper) => expect hoppers[hopper].settled_at is none
       :discarded(hopper, weight) => {
         chips = hoppers.swap_remove(hopper) else panic("an empty hopper was discarded")
         expect time - chips.since > order.max_wait and chips.owner is none
