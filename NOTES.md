@@ -3,6 +3,7 @@
 ## Open questions
 - **When does product stop waiting?** The spec doesn't say. Its wait runs from when it falls into a hopper until its bag is sealed, which is the stricter reading. A wait of exactly the limit is allowed.
 - **Can a bag be too heavy?** The spec gives no upper limit, so there is none. All that's above the label counts as given away.
+- **What happens to product that's in the hoppers when the order ends?** The feeders run until the last bag, so that it has as much choice as the first. What remains is cleared out, and counted as left over, or as stale if it's beyond the limit.
 
 ## Rules that must always hold
 1. No bag is accepted below its labeled weight, even by a tenth of a gram.
@@ -11,3 +12,14 @@
 4. Product that has waited beyond the limit never reaches a customer. It's discarded and counted.
 5. Every tenth of a gram that was fed is accounted for.
 6. The line never makes more good bags than were ordered, and only calls the order complete when it has made them all.
+
+## Other rules
+- A load is 16% to 34% of the label, rounded up to a tenth of a gram. A settled scale reads it exactly.
+- A hopper takes 300 to 600 ms to fill, 250 to 900 ms to settle and 120 to 200 ms to drop its load. A bagger takes 1 s to form its next bag.
+- A stuck gate drops nothing, is noticed after 400 ms, and is freed 2 to 25 s later. The hopper then settles again. If its load went stale meanwhile, that's when it's discarded.
+- A bagger only picks loads that will be fresh for another 400 ms. If the oldest would be halfway to the limit by then, it's always picked, even if that gives more away.
+- A bagger waits for a better combination only if the best one gives away more than `--good-enough`, has no such aging load, and some hopper is filling or settling. `--patience` counts from its first workable combination, and starts again for a top-up.
+- A short bag has 1 s to find a top-up, or less if what's in it would go stale. Then it's rejected, its product is lost, and another bag is made. A bag that's still empty just goes on waiting.
+- A bag that's open when the line stops isn't a reject. Its loads count as left over or stale.
+- The line is checked every 10 simulated minutes, and gives up if it has made no good bag since the last check.
+- There are 8 to 32 hoppers, since 8 loads always fill a bag, and the search slows quickly with more. A label is at most 100 kg, which keeps the totals far from overflowing.
