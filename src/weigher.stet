@@ -79,7 +79,9 @@ pub type Weigher {
 
   // Product only enters a bag through `release`, and bags are only accepted by `seal`.
   claim every method except [release] {
-    every side in 0..2 { in_bag(@bags[side]) <= in_bag(old @bags[side]) }
+    every side in 0..2 {
+      loads_in(@bags[side]).size == 0 or loads_in(@bags[side]) == loads_in(old @bags[side])
+    }
   }
   claim every method except [seal] { @books.good == old @books.good }
 
@@ -137,6 +139,7 @@ pub fn Weigher.is_complete(self) -> Bool {
 
 pub fn Weigher.fill(edit self, hopper: Size, load: Load) {
   require @hoppers[hopper] is :empty
+  claim @hoppers[hopper] == :settling(load)
 
   @hoppers[hopper] = :settling(load)
   @books.fed.add(load.weight)
