@@ -1,8 +1,8 @@
-// Replays a run's events, and checks the spec's rules on them. It keeps books of its own in whole
-// tenths of a gram, and shares no logic with the line.
+// Replays a run's events, and checks the rules of SPEC.md and NOTES.md on them. It keeps books of
+// its own in whole tenths of a gram, and shares no logic or constants with the line.
 import ./events { Event, Events }
-import ./weigher { Bagger, Order, Tally }
-import ./line { Outcome }
+import ./weigher { Bagger, Tally, Verdict }
+import ./line { Outcome, Setup }
 
 pub shared type Recorder { pub log: List<(Duration, Event)> = [] }
 
@@ -10,84 +10,155 @@ pub Recorder is Events {
   fn record(edit self, time: Duration, event: Event) { @log.push((time, event)) }
 }
 
-data Chips { tenths: Int, since: Duration, settled_at: Duration? = none, owner: Bagger? = none }
+const gate_time = 400ms
 
-// A stale load should be discarded within a millisecond, or else as soon as its hopper settles.
-fn is_overdue(chips: Chips, order: Order, time: Duration) -> Bool {
-  settled_at = chips.settled_at else return false
-  time > settled_at and time - chips.since > order.max_wait + 1ms
+data Chips { tenths: Int, filled_at: Duration }
+
+type Phase = filling | settling(Chips) | ready(Chips) | opening(Chips, Bagger) | stuck(Chips)
+
+data Hopper { phase: Phase = :filling, since: Duration = 0s }
+
+fn Hopper.chips(self) -> Chips? {
+  match @phase {
+    :filling => none
+    :settling(chips) | :ready(chips) | :opening(chips, _) | :stuck(chips) => chips
+  }
+}
+
+// Returns the last time at which the hopper may still be in its phase.
+fn Hopper.due(self, max_wait: Duration) -> Duration {
+  match @phase {
+    :filling => @since + 600ms
+    :settling(_) => @since + 900ms
+    // A stale load is discarded within a millisecond, or else as soon as its hopper settles.
+    :ready(chips) => max(@since, chips.filled_at + max_wait + 1ms)
+    :opening(_, _) => @since + gate_time
+    :stuck(_) => @since + 25s
+  }
+}
+
+// One bagger's bag.
+data Station { contents: List<Chips> = [] }
+
+fn Station.tenths(self) -> Int { @contents.sum(chips => chips.tenths) }
+
+type Replay {
+  setup: Setup,
+  now: Duration = 0s,
+  hoppers: List<Hopper>,
+  stations: [Station; 2] = [Station {}, Station {}],
+  fed: List<Int> = [],
+  good: List<Int> = [],
+  rejected: List<Int> = [],
+  stale: List<Int> = [],
+  stuck_gates: Int = 0,
+}
+
+pub fn check_run(setup: Setup, log: [(Duration, Event)], outcome: Outcome) {
+  var replay = Replay { setup, hoppers: List.filled(setup.hoppers, Hopper {}) }
+  for (time, event) in log {
+    replay.pass_time(time)
+    replay.follow(event)
+  }
+
+  replay.pass_time(outcome.elapsed)
+  replay.check_outcome(outcome)
+}
+
+fn Replay.pass_time(edit self, until: Duration) {
+  expect until >= @now
+  @now = until
+}
+
+fn Replay.is_fresh(self, chips: Chips, time: Duration) -> Bool {
+  time - chips.filled_at <= @setup.order.max_wait
+}
+
+fn Replay.is_expecting(self, bagger: Bagger) -> Bool {
+  @hoppers.any(hopper => hopper.phase is :opening(_, owner) and owner == bagger)
+}
+
+// Moves a hopper on, after at least `least` in its last phase.
+fn Replay.enter(edit self, hopper: Size, phase: Phase, least: Duration) {
+  expect @hoppers[hopper].since + least <= @now <= @hoppers[hopper].due(@setup.order.max_wait)
+  @hoppers[hopper] = Hopper { phase, since: @now }
+}
+
+fn Replay.follow(edit self, event: Event) {
+  match event {
+    :filled(hopper, weight) => {
+      expect @hoppers[hopper].phase is :filling
+      @enter(hopper, :settling(Chips { tenths: weight.units, filled_at: @now }), least: 300ms)
+      @fed.push(weight.units)
+    }
+    :settled(hopper) => {
+      // This is timed from the fill, or from the freeing of the gate if that came later.
+      :settling(chips) = @hoppers[hopper].phase else panic("an undisturbed hopper settled")
+      @enter(hopper, :ready(chips), least: 250ms)
+    }
+    :held_out(_, _) => {}
+    :chose(bagger, chosen) => for hopper in chosen {
+      :ready(chips) = @hoppers[hopper].phase else panic("a chosen hopper wasn't settled and free")
+      @enter(hopper, :opening(chips, bagger), least: 0s)
+    }
+    :released(hopper) => {
+      :opening(chips, owner) = @hoppers[hopper].phase else panic("a gate opened with no promise")
+      expect @now - @hoppers[hopper].since <= 200ms
+      @enter(hopper, :filling, least: 120ms)
+      @stations[Int(owner)].contents.push(chips)
+    }
+    :stuck(hopper) => {
+      :opening(chips, _) = @hoppers[hopper].phase else panic("a gate stuck with no promise")
+      @enter(hopper, :stuck(chips), least: gate_time)
+      @stuck_gates += 1
+    }
+    :freed(hopper) => {
+      :stuck(chips) = @hoppers[hopper].phase else panic("a gate that wasn't stuck was freed")
+      @enter(hopper, :settling(chips), least: 2s)
+    }
+    :discarded(hopper, weight) => {
+      :ready(chips) = @hoppers[hopper].phase else panic("an emptied hopper wasn't settled and free")
+      expect not @is_fresh(chips, @now) and weight.units == chips.tenths
+      @enter(hopper, :filling, least: 0s)
+      @stale.push(chips.tenths)
+    }
+    :sealed(bagger, weight, verdict) => @seal(bagger, weight.units, verdict)
+  }
+}
+
+fn Replay.seal(edit self, bagger: Bagger, tenths: Int, verdict: Verdict) {
+  station = @stations[Int(bagger)]
+  expect not @is_expecting(bagger)
+  expect tenths == station.tenths()
+  expect verdict == if tenths >= @setup.order.label.units { :good } else { :underweight }
+
+  // The baggers plan ahead, so not even a rejected bag has stale product in it.
+  expect station.contents.all(chips => @is_fresh(chips, @now))
+  if verdict is :good { @good.push(tenths) } else { @rejected.push(tenths) }
+  @stations[Int(bagger)] = Station {}
 }
 
 fn tenths_of(tally: Tally) -> (Int, Int) { (tally.count, tally.weight.units) }
 
 fn total(weights: [Int]) -> (Int, Int) { (weights.size, weights.sum()) }
 
-pub fn check_run(order: Order, log: [(Duration, Event)], outcome: Outcome) {
-  expect log.map(entry => entry.0).is_sorted()
+fn Replay.check_outcome(self, outcome: Outcome) {
+  order = @setup.order
+  expect @hoppers.all(hopper => @now <= hopper.due(order.max_wait))
+  expect @good.size <= order.bags
+  expect (outcome.ending is :complete) == (@good.size == order.bags)
 
-  var hoppers = Map<Int, Chips>(), bags = Map<Bagger, List<Chips>>()
-  var fed = List<Int>(), good = List<Int>(), rejected = List<Int>(), stale = List<Int>()
-  for (time, event) in log {
-    expect not hoppers.any((_, chips) => is_overdue(chips, order, time))
-    match event {
-      :filled(hopper, weight) => {
-        expect not hoppers.has(hopper)
-        hoppers[hopper] = Chips { tenths: weight.units, since: time }
-        fed.push(weight.units)
-      }
-      :settled(hopper) => {
-        expect time - hoppers[hopper].since >= 250ms  // No scale settles faster than this.
-        hoppers[hopper].settled_at = time
-      }
-      :held_out(_, _) => {}
-      :chose(bagger, chosen) => for hopper in chosen {
-        expect hoppers[hopper].settled_at is not none and hoppers[hopper].owner is none
-        hoppers[hopper].owner = bagger
-      }
-      :released(hopper) => {
-        chips = hoppers.swap_remove(hopper) else panic("an empty hopper was released")
-        owner = chips.owner else panic("a hopper was released without a promise")
-        bags.get_or_insert(owner, []).push(chips)
-      }
-      :stuck(hopper) => {
-        expect hoppers[hopper].owner is not none
-        hoppers[hopper].owner = none
-        hoppers[hopper].settled_at = none
-      }
-      :freed(hopper) => expect hoppers[hopper].settled_at is none
-      :discarded(hopper, weight) => {
-        chips = hoppers.swap_remove(hopper) else panic("an empty hopper was discarded")
-        expect time - chips.since > order.max_wait and chips.owner is none
-        expect weight.units == chips.tenths
-        stale.push(chips.tenths)
-      }
-      :sealed(bagger, weight, verdict) => {
-        expect not hoppers.any((_, chips) => chips.owner == bagger)
-        contents = bags.swap_remove(bagger) else []
-        tenths = contents.sum(chips => chips.tenths)
-        expect weight.units == tenths
-        expect (verdict is :good) == (tenths >= order.label.units)
-
-        // The baggers plan ahead, so not even a rejected bag has stale product in it.
-        expect contents.all(chips => time - chips.since <= order.max_wait)
-        if verdict is :good { good.push(tenths) } else { rejected.push(tenths) }
-      }
-    }
-  }
-
-  var left_over = List<Int>()
-  for chips in hoppers.values() + bags.values().flat_map(contents => contents) {
-    is_fresh = outcome.elapsed - chips.since <= order.max_wait
-    if is_fresh { left_over.push(chips.tenths) } else { stale.push(chips.tenths) }
+  var stale = copy @stale, left_over = List<Int>()
+  in_hoppers = @hoppers.filter_map(hopper => hopper.chips())
+  for chips in in_hoppers + @stations.flat_map(station => station.contents) {
+    if @is_fresh(chips, @now) { left_over.push(chips.tenths) } else { stale.push(chips.tenths) }
   }
 
   books = outcome.books
-  expect good.size <= order.bags
-  expect (outcome.ending is :complete) == (good.size == order.bags)
-  expect books.stuck_gates == log.count(entry => entry.1 is :stuck(_))
+  expect books.stuck_gates == @stuck_gates
   expect tenths_of(books.stale) == total(stale)
   expect tenths_of(books.left_over) == total(left_over)
-  expect tenths_of(books.fed) == total(fed)
-  expect tenths_of(books.good) == total(good)
-  expect tenths_of(books.rejected) == total(rejected)
+  expect tenths_of(books.fed) == total(@fed)
+  expect tenths_of(books.good) == total(@good)
+  expect tenths_of(books.rejected) == total(@rejected)
 }

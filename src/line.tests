@@ -16,7 +16,7 @@ fn for_bags(bags: Int) -> Setup { Setup { ..usual, order: Order { ..usual.order,
 fn audited(setup: Setup) -> Outcome {
   Events.log = []
   outcome = run(setup)
-  audit.check_run(setup.order, Events.log, outcome)
+  audit.check_run(setup, Events.log, outcome)
   outcome
 }
 
