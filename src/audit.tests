@@ -87,6 +87,8 @@ fn Replay.enter(edit self, hopper: Size, phase: Phase, least: Duration) {
 fn Replay.follow(edit self, event: Event) {
   match event {
     :filled(hopper, weight) => {
+      label = @setup.order.label.units
+      expect (label * 16 + 99) / 100 <= weight.units <= (label * 34 + 99) / 100
       expect @hoppers[hopper].phase is :filling
       @enter(hopper, :settling(Chips { tenths: weight.units, filled_at: @now }), least: 300ms)
       @fed.push(weight.units)

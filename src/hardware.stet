@@ -22,6 +22,9 @@ pub fn Mechanism.new(seed: Int, hopper: Size) -> Mechanism {
 
 // The feeder aims for a quarter of a bag, but chips don't pour evenly.
 pub fn Mechanism.portion(edit self, label: Portion) -> Portion {
+  // A load is 16% to 34% of the label, rounded up to a tenth of a gram.
+  claim result.units * 100 >= label.units * 16 and (result.units - 1) * 100 < label.units * 34
+
   least = (label.units * 16).ceil_div(100)
   most = (label.units * 34).ceil_div(100)
   Grams.units(@rng.between(least, most))
