@@ -35,6 +35,11 @@ type Delay = Duration where it >= 0s, "can't be negative"
 type Giveaway = Grams where it >= 0
 
 fn Options.setup(self) -> Setup {
+  // The rules are applied to just the order and the limit that the user gave.
+  claim result.order.bags == @bags
+    and result.order.label == @label
+    and result.order.max_wait == @max_wait
+
   Setup {
     order: Order { bags: @bags, label: @label, max_wait: @max_wait },
     hoppers: @hoppers,

@@ -1,5 +1,8 @@
 // These tests run the real main on a simulated machine.
 import server/scenarios { run_command, start_command }
+import ./audit { Recorder }
+
+with Events = Recorder {}
 
 fn with_tool(scene: fn()) { scenarios.run(main, autostart: false, scene) }
 
@@ -8,6 +11,45 @@ test "the options set the order" with scenarios {
     ran = run_command("--bags 5 --label 28.3 --hoppers 10 --seed 7")
     expect ran.exit_code == 0 and ran.stderr == ""
     expect ran.stdout.starts_with("Order complete: 5 of 5 bags of 28.3 g in ")
+  })
+}
+
+// Expects the command to print the trace and the report of this setup's run, which is audited.
+fn expect_run(arguments: Str, setup: Setup) {
+  outcome = line.run(setup)
+  audit.check_run(setup, Events.log, outcome)
+  trace = Events.log.map(((time, event)) => "{report.trace_line(time, event)}\n").join("")
+  with_tool(() => {
+    expect run_command("{arguments} --trace").stdout == trace + report.summary(setup.order, outcome)
+  })
+}
+
+test "each option reaches the line as it was given" with scenarios {
+  expect_run(
+    "--bags 30 --label 28.3 --hoppers 20 --max-wait 3s --patience 90ms --good-enough 0.2 "
+      + "--stuck 10 --seed 7",
+    Setup {
+      order: Order { bags: 30, label: 28.3, max_wait: 3s },
+      hoppers: 20,
+      patience: Patience { limit: 90ms, good_enough: 0.2 },
+      stuck_chance: 10,
+      seed: 7,
+    },
+  )
+
+  // Each limit has to come into play, or a wrong one would give the same run.
+  expect Events.log.any(entry => entry.1 is :discarded(_, _))
+  expect Events.log.any(entry => entry.1 is :held_out(_, _))
+  expect Events.log.any(entry => entry.1 is :stuck(_))
+}
+
+test "an option that's left out has its default" with scenarios {
+  expect_run("", Setup {
+    order: Order { bags: 200, label: 50.0, max_wait: 20s },
+    hoppers: 16,
+    patience: Patience { limit: 400ms, good_enough: 0.1 },
+    stuck_chance: 1,
+    seed: 1,
   })
 }
 

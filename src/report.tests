@@ -27,6 +27,17 @@ test "a complete order" {
     """
 }
 
+test trace_line {
+  1s, :filled(0, 12.5)            => "   1.000 s  hopper 1 is filled with 12.5 g"
+  1s, :settled(0)                 => "   1.000 s  hopper 1 has settled"
+  1s, :held_out(:left, 0.4)       => "   1.000 s  left bagger waits for better than 0.4 g over"
+  1s, :released(0)                => "   1.000 s  hopper 1 drops its load"
+  1s, :stuck(0)                   => "   1.000 s  hopper 1 has a stuck gate"
+  1s, :freed(0)                   => "   1.000 s  hopper 1 has its gate freed"
+  1s, :discarded(0, 12.5)         => "   1.000 s  hopper 1 discards 12.5 g as stale"
+  1s, :sealed(:left, 50.1, :good) => "   1.000 s  left bagger seals 50.1 g: good"
+}
+
 expect trace_line(1500ms, :chose(:left, [9, 0, 3])) == "   1.500 s  left bagger takes 1 + 4 + 10"
 
 expect trace_line(2s, :sealed(:right, 49.9, :underweight))
