@@ -98,11 +98,8 @@ fn Replay.follow(edit self, event: Event) {
       :settling(chips) = @hoppers[hopper].phase else panic("an undisturbed hopper settled")
       @enter(hopper, :ready(chips), least: 250ms)
     }
-    :held_out(_, _) => {}
-    :chose(bagger, chosen) => for hopper in chosen {
-      :ready(chips) = @hoppers[hopper].phase else panic("a chosen hopper wasn't settled and free")
-      @enter(hopper, :opening(chips, bagger), least: 0s)
-    }
+    :held_out(bagger, giveaway) => @hold_out(bagger, giveaway.units)
+    :chose(bagger, chosen) => @choose(bagger, chosen)
     :released(hopper) => {
       :opening(chips, owner) = @hoppers[hopper].phase else panic("a gate opened with no promise")
       expect @now - @hoppers[hopper].since <= 200ms
@@ -126,6 +123,74 @@ fn Replay.follow(edit self, event: Event) {
     }
     :sealed(bagger, weight, verdict) => @seal(bagger, weight.units, verdict)
   }
+}
+
+// Returns the loads that a bagger may pick now, by their hoppers.
+fn Replay.offers(self) -> Map<Int, Chips> {
+  var offers = Map<Int, Chips>()
+  for at, hopper in @hoppers {
+    if hopper.phase is :ready(chips) and @is_fresh(chips, @now + gate_time) { offers[at] = chips }
+  }
+
+  offers
+}
+
+fn Replay.shortfall(self, bagger: Bagger) -> Int {
+  @setup.order.label.units - @stations[Int(bagger)].tenths()
+}
+
+// Returns when a load would be halfway to the limit by the time that its gate has had to open.
+fn Replay.ages_at(self, chips: Chips) -> Duration {
+  chips.filled_at + @setup.order.max_wait / 2 - gate_time
+}
+
+// Returns how little can be given away in making up `needed`, by trying every total.
+fn least_giveaway(loads: [Chips], needed: Int) -> Int? {
+  if needed <= 0 { return -needed }
+  var short_totals = Set.of([0]), least: Int? = none
+  for chips in loads {
+    for short in short_totals.keys() {
+      over = short + chips.tenths - needed
+      if over < 0 {
+        short_totals.add(short + chips.tenths)
+      } else {
+        least = min(least else over, over)
+      }
+    }
+  }
+
+  least
+}
+
+fn Replay.hold_out(edit self, bagger: Bagger, giveaway: Int) {
+  expect least_giveaway(@offers().values(), @shortfall(bagger)) == giveaway
+}
+
+fn Replay.choose(edit self, bagger: Bagger, chosen: [Size]) {
+  @check_is_lightest(chosen, @shortfall(bagger))
+  for hopper in chosen {
+    :ready(chips) = @hoppers[hopper].phase else panic("a chosen hopper wasn't settled and free")
+    @enter(hopper, :opening(chips, bagger), least: 0s)
+  }
+}
+
+// The choice has to be the lightest on offer, or the lightest with the oldest load if that's aging.
+fn Replay.check_is_lightest(self, chosen: [Size], shortfall: Int) {
+  offers = @offers()
+  expect shortfall > 0 and chosen.all(hopper => offers.has(hopper))
+  giveaway = chosen.sum(hopper => offers[hopper].tenths) - shortfall
+  oldest = offers.values().min_by(chips => chips.filled_at) else panic("nothing was on offer")
+  if @now < @ages_at(oldest) {
+    expect least_giveaway(offers.values(), shortfall) == giveaway
+    return
+  }
+
+  // If several were filled at the same time, any of them may count as the oldest.
+  expect chosen.any(first => {
+    others = offers.filter_map((hopper, chips) => if hopper != first { chips } else { none })
+    offers[first].filled_at == oldest.filled_at
+      and least_giveaway(others, shortfall - offers[first].tenths) == giveaway
+  })
 }
 
 fn Replay.seal(edit self, bagger: Bagger, tenths: Int, verdict: Verdict) {
