@@ -37,8 +37,13 @@ fn Hopper.due(self, max_wait: Duration) -> Duration {
   }
 }
 
-// One bagger's bag.
-data Station { contents: List<Chips> = [] }
+// One bagger and its bag.
+data Station {
+  formed_at: Duration = 0s,
+  is_open: Bool = false,
+  contents: List<Chips> = [],
+  deadline: Duration = forever,  // A short bag has to have found its top-up by this time.
+}
 
 fn Station.tenths(self) -> Int { @contents.sum(chips => chips.tenths) }
 
@@ -65,9 +70,39 @@ pub fn check_run(setup: Setup, log: [(Duration, Event)], outcome: Outcome) {
   replay.check_outcome(outcome)
 }
 
+// Nothing happens until then, so no bagger may have had anything to do.
 fn Replay.pass_time(edit self, until: Duration) {
   expect until >= @now
-  @now = until
+  @open_bags()
+  while @now < until {
+    next = @stations.map(station => station.formed_at).filter(time => @now < time < until).min()
+      else until
+    for bagger in Bagger.all {
+      if @is_deciding(bagger) { expect next <= @must_act_by(bagger) }
+    }
+
+    @now = next
+    @open_bags()
+  }
+}
+
+// No event says so, but a bag is opened as soon as it's formed and the order has room for it.
+fn Replay.open_bags(edit self) {
+  for side in 0..2 {
+    covered = @good.size + @stations.count(station => station.is_open)
+    if @stations[side].formed_at <= @now and covered < @setup.order.bags {
+      @stations[side].is_open = true
+    }
+  }
+}
+
+fn Replay.is_deciding(self, bagger: Bagger) -> Bool {
+  @stations[Int(bagger)].is_open and not @is_expecting(bagger)
+}
+
+// Returns when the bagger has to choose or seal, if nothing else happens first.
+fn Replay.must_act_by(self, bagger: Bagger) -> Duration {
+  if @shortfall(bagger) <= 0 { @now } else { @stations[Int(bagger)].deadline }
 }
 
 fn Replay.is_fresh(self, chips: Chips, time: Duration) -> Bool {
@@ -105,11 +140,13 @@ fn Replay.follow(edit self, event: Event) {
       expect @now - @hoppers[hopper].since <= 200ms
       @enter(hopper, :filling, least: 120ms)
       @stations[Int(owner)].contents.push(chips)
+      @set_deadline(owner)
     }
     :stuck(hopper) => {
-      :opening(chips, _) = @hoppers[hopper].phase else panic("a gate stuck with no promise")
+      :opening(chips, owner) = @hoppers[hopper].phase else panic("a gate stuck with no promise")
       @enter(hopper, :stuck(chips), least: gate_time)
       @stuck_gates += 1
+      @set_deadline(owner)
     }
     :freed(hopper) => {
       :stuck(chips) = @hoppers[hopper].phase else panic("a gate that wasn't stuck was freed")
@@ -122,6 +159,16 @@ fn Replay.follow(edit self, event: Event) {
       @stale.push(chips.tenths)
     }
     :sealed(bagger, weight, verdict) => @seal(bagger, weight.units, verdict)
+  }
+}
+
+// Once its gates are done, a bag with product in it has 1 s, or less if that would go stale.
+fn Replay.set_deadline(edit self, bagger: Bagger) {
+  if @is_expecting(bagger) { return }
+  edit station = @stations[Int(bagger)]
+  for chips in station.contents {
+    last_safe_time = chips.filled_at + @setup.order.max_wait - gate_time
+    station.deadline = min(station.deadline, min(@now + 1s, last_safe_time))
   }
 }
 
@@ -167,6 +214,7 @@ fn Replay.hold_out(edit self, bagger: Bagger, giveaway: Int) {
 }
 
 fn Replay.choose(edit self, bagger: Bagger, chosen: [Size]) {
+  expect @is_deciding(bagger) and @now <= @stations[Int(bagger)].deadline
   @check_is_lightest(chosen, @shortfall(bagger))
   for hopper in chosen {
     :ready(chips) = @hoppers[hopper].phase else panic("a chosen hopper wasn't settled and free")
@@ -195,14 +243,25 @@ fn Replay.check_is_lightest(self, chosen: [Size], shortfall: Int) {
 
 fn Replay.seal(edit self, bagger: Bagger, tenths: Int, verdict: Verdict) {
   station = @stations[Int(bagger)]
-  expect not @is_expecting(bagger)
+  expect @is_deciding(bagger)
   expect tenths == station.tenths()
   expect verdict == if tenths >= @setup.order.label.units { :good } else { :underweight }
 
   // The baggers plan ahead, so not even a rejected bag has stale product in it.
   expect station.contents.all(chips => @is_fresh(chips, @now))
-  if verdict is :good { @good.push(tenths) } else { @rejected.push(tenths) }
-  @stations[Int(bagger)] = Station {}
+  if verdict is :good {
+    @good.push(tenths)
+  } else {
+    // A bag gets all of its time, and a top-up that's there at the deadline itself still counts.
+    expect @now >= station.deadline
+    if @now == station.deadline {
+      expect least_giveaway(@offers().values(), @shortfall(bagger)) is none
+    }
+
+    @rejected.push(tenths)
+  }
+
+  @stations[Int(bagger)] = Station { formed_at: @now + 1s }
 }
 
 fn tenths_of(tally: Tally) -> (Int, Int) { (tally.count, tally.weight.units) }

@@ -90,6 +90,33 @@ test "a bag that can't be topped up is rejected, and made again" {
   expect outcome.ending == :complete and outcome.books.rejected.count > 0
 }
 
+// Returns the times from the end of a bagger's gates to its next choice for the same bag.
+fn top_up_delays(bagger: Bagger) -> List<Duration> {
+  var delays = List<Duration>(), chosen = List<Size>(), gates_done: Duration? = none
+  for (time, event) in Events.log {
+    match event {
+      :chose(by, hoppers) if by == bagger => {
+        if gates_done is some(since) { delays.push(time - since) }
+        chosen = hoppers
+      }
+      :stuck(hopper) if chosen.has(hopper) => gates_done = time
+      :sealed(by, _, _) if by == bagger => {
+        chosen = []
+        gates_done = none
+      }
+      else => {}
+    }
+  }
+
+  delays
+}
+
+test "a bagger that's still holding out at the deadline takes the top-up that it has" {
+  patience = Patience { limit: 5s, good_enough: 0.0 }
+  _ = audited(Setup { ..for_bags(100), patience, stuck_chance: 5 })
+  expect top_up_delays(:left).has(1s)
+}
+
 test "the line gives up if every gate sticks, and rejects no empty bags" {
   outcome = audited(Setup { ..usual, stuck_chance: 100 })
   expect outcome.ending == :stalled and outcome.books.rejected.count == 0
