@@ -42,7 +42,8 @@ data Station {
   formed_at: Duration = 0s,
   is_open: Bool = false,
   contents: List<Chips> = [],
-  deadline: Duration = forever,  // A short bag has to have found its top-up by this time.
+  deadline: Duration = forever,    // A short bag has to have found its top-up by this time.
+  first_chance: Duration? = none,  // This is when it began to hold out for a better combination.
 }
 
 fn Station.tenths(self) -> Int { @contents.sum(chips => chips.tenths) }
@@ -78,7 +79,12 @@ fn Replay.pass_time(edit self, until: Duration) {
     next = @stations.map(station => station.formed_at).filter(time => @now < time < until).min()
       else until
     for bagger in Bagger.all {
-      if @is_deciding(bagger) { expect next <= @must_act_by(bagger) }
+      if not @is_deciding(bagger) { continue }
+      expect next <= @must_act_by(bagger)
+
+      // A bagger that could fill its bag has said that it's holding out.
+      can_fill = @offers().values().sum(chips => chips.tenths) >= @shortfall(bagger)
+      expect not can_fill or @stations[Int(bagger)].first_chance is not none
     }
 
     @now = next
@@ -102,7 +108,17 @@ fn Replay.is_deciding(self, bagger: Bagger) -> Bool {
 
 // Returns when the bagger has to choose or seal, if nothing else happens first.
 fn Replay.must_act_by(self, bagger: Bagger) -> Duration {
-  if @shortfall(bagger) <= 0 { @now } else { @stations[Int(bagger)].deadline }
+  if @shortfall(bagger) <= 0 { return @now }
+  station = @stations[Int(bagger)]
+  loads = @offers().values()
+  giveaway = least_giveaway(loads, @shortfall(bagger)) else return station.deadline
+
+  is_more_coming = @hoppers.any(hopper => hopper.phase is :filling | :settling(_))
+  if giveaway <= @setup.patience.good_enough.units or not is_more_coming { return @now }
+
+  var end = min(station.deadline, (station.first_chance else @now) + @setup.patience.limit)
+  for chips in loads { end = min(end, @ages_at(chips)) }
+  end
 }
 
 fn Replay.is_fresh(self, chips: Chips, time: Duration) -> Bool {
@@ -211,11 +227,16 @@ fn least_giveaway(loads: [Chips], needed: Int) -> Int? {
 
 fn Replay.hold_out(edit self, bagger: Bagger, giveaway: Int) {
   expect least_giveaway(@offers().values(), @shortfall(bagger)) == giveaway
+  expect @is_deciding(bagger) and @now < @must_act_by(bagger)
+  edit station = @stations[Int(bagger)]
+  station.first_chance = station.first_chance else @now
 }
 
 fn Replay.choose(edit self, bagger: Bagger, chosen: [Size]) {
   expect @is_deciding(bagger) and @now <= @stations[Int(bagger)].deadline
+  expect @must_act_by(bagger) <= @now  // It has no reason left to hold out.
   @check_is_lightest(chosen, @shortfall(bagger))
+  @stations[Int(bagger)].first_chance = none
   for hopper in chosen {
     :ready(chips) = @hoppers[hopper].phase else panic("a chosen hopper wasn't settled and free")
     @enter(hopper, :opening(chips, bagger), least: 0s)

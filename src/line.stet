@@ -6,7 +6,7 @@ import ./grams { Grams }
 import ./hardware { Mechanism, Percent }
 import ./policy { Choice, Patience }
 import ./timeline { Alarms, Speed, Timeline, Turn }
-import ./weigher { Bagger, Books, Load, Order, Weigher }
+import ./weigher { Bagger, Books, Load, Offer, Order, Weigher }
 
 // allow(slow-guard): Sealing a bag checks each hopper for a promise, and there are at most 32.
 shared port Machine = Weigher {
@@ -192,7 +192,10 @@ fn choose_hoppers(turn: Turn, bagger: Bagger, setup: Setup, deadline: Duration) 
 
     if passed_over != choice.giveaway { record(:held_out(bagger, choice.giveaway)) }
     passed_over = choice.giveaway
-    turn.wait(min(since + setup.patience.limit, deadline))
+
+    // Nobody nudges this task when a load begins to age, so it has to wake for that itself.
+    patience_ends = min(since + setup.patience.limit, first_aging_time(setup.order))
+    turn.wait(min(patience_ends, deadline))
   }
 
   // At the deadline itself, anything that fills the bag will do.
@@ -200,10 +203,18 @@ fn choose_hoppers(turn: Turn, bagger: Bagger, setup: Setup, deadline: Duration) 
 }
 
 fn best_choice(bagger: Bagger, order: Order) -> Choice? {
-  // A load is aging once it would be halfway to the limit when its bag is sealed.
-  sealed_by = Timeline.now() + hardware.gate_time
-  aging_since = sealed_by - order.max_wait / 2
-  policy.choose(Machine.offers(sealed_by), Machine.shortfall(bagger), aging_since)
+  policy.choose(usable_offers(), Machine.shortfall(bagger), Timeline.now() - time_to_age(order))
+}
+
+fn usable_offers() -> List<Offer> {
+  Machine.offers(sealed_by: Timeline.now() + hardware.gate_time)
+}
+
+// A load is aging once it would be halfway to the limit when its bag is sealed.
+fn time_to_age(order: Order) -> Duration { order.max_wait / 2 - hardware.gate_time }
+
+fn first_aging_time(order: Order) -> Duration {
+  usable_offers().map(offer => offer.load.filled_at + time_to_age(order)).min() else forever
 }
 
 // Has the hoppers open their gates, all at once, and waits to hear from each of them.

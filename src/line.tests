@@ -73,6 +73,21 @@ test "a bagger that goes on waiting only says so when its best choice changes" {
   expect waits.size > 0 and (every at in 1..waits.size { waits[at] != waits[at - 1] })
 }
 
+test "a bagger stops holding out the moment that a load begins to age" {
+  _ = audited(Setup { ..usual, order: Order { ..usual.order, bags: 200, max_wait: 6s } })
+
+  // A load begins to age 400 ms before it's halfway to the limit. Nothing else happens just then.
+  expect Events.log.any(((time, event)) => time == 23_339ms and event is :filled(3, _))
+  expect Events.log.filter(entry => entry.0 == 23_339ms + 2600ms).map(entry => entry.1)
+    == [:chose(:left, [3, 5, 6, 15])]
+}
+
+test "a troubled line that once held out past an aging load" {
+  order = Order { ..usual.order, bags: 1, max_wait: 2416ms }
+  patience = Patience { ..usual.patience, limit: 9ms }
+  _ = audited(Setup { order, hoppers: 8, patience, stuck_chance: 48, seed: 3 })
+}
+
 test "endless patience ends when every hopper has settled" {
   patience = Patience { limit: forever, good_enough: 0.0 }
   expect audited(Setup { ..usual, hoppers: 8, patience }).ending == :complete
@@ -88,6 +103,21 @@ test "most bags that a stuck gate leaves short are topped up" {
 test "a bag that can't be topped up is rejected, and made again" {
   outcome = audited(Setup { ..usual, stuck_chance: 30 })
   expect outcome.ending == :complete and outcome.books.rejected.count > 0
+}
+
+test "a bagger that stands by takes over when the last bag is rejected" {
+  var takeovers = 0
+  for seed in 0..60 {
+    _ = audited(Setup { ..for_bags(1), hoppers: 8, stuck_chance: 40, seed })
+
+    // The left bagger has the only bag at first.
+    (rejected_at, _) = Events.log.first_where(entry => entry.1 is :sealed(_, _, _)) else continue
+    if Events.log.any(((time, event)) => event is :chose(:right, _) and time < rejected_at + 1s) {
+      takeovers += 1
+    }
+  }
+
+  expect takeovers > 0
 }
 
 // Returns the times from the end of a bagger's gates to its next choice for the same bag.
