@@ -69,6 +69,20 @@ pub fn check_run(setup: Setup, log: [(Duration, Event)], outcome: Outcome) {
 
   replay.pass_time(outcome.elapsed)
   replay.check_outcome(outcome)
+  check_watchdog(log, outcome)
+}
+
+// The line gives up at the first check that finds no good bag since the last, and at no other time.
+fn check_watchdog(log: [(Duration, Event)], outcome: Outcome) {
+  period = 10m
+  productive =
+    Set.of(log.filter(entry => entry.1 is :sealed(_, _, :good)).map(entry => entry.0 / period))
+  var first_idle = 0
+  while productive.has(first_idle) { first_idle += 1 }
+
+  gives_up_at = period * (first_idle + 1)
+  expect outcome.elapsed <= gives_up_at
+  if outcome.ending is :stalled { expect outcome.elapsed == gives_up_at }
 }
 
 // Nothing happens until then, so no bagger may have had anything to do.

@@ -57,6 +57,12 @@ test "the line gives up if product goes stale before it settles" {
   expect outcome.ending == :stalled and outcome.books.good.count == 0
 }
 
+test "a slow line goes on until a whole period passes with no good bag" {
+  // Product barely lasts long enough, so a period has just a bag or two.
+  outcome = audited(Setup { ..with_max_wait(900ms), hoppers: 8 })
+  expect outcome.ending == :stalled and outcome.books.good.count == 6 and outcome.elapsed == 50m
+}
+
 test "patience saves at least a quarter of the giveaway, and takes longer" {
   patient = audited(for_bags(100))
   hasty = audited(Setup { ..for_bags(100), patience: Patience { ..usual.patience, limit: 0s } })
@@ -183,6 +189,18 @@ test "a troubled line keeps the rules" (
     stuck_chance,
     seed,
   })
+}
+
+test "what's cleared out is fresh at the limit, and stale just beyond it" {
+  // Nothing drops, so the hoppers keep their first loads until the line gives up.
+  stuck_line = Setup { ..with_max_wait(1h), hoppers: 8, stuck_chance: 100 }
+  _ = audited(stuck_line)
+  (first_filled_at, _) = Events.log[0]
+
+  (beyond, stale) = each((0us, 0), (1us, 1))
+  order = Order { ..usual.order, max_wait: stall_time - first_filled_at - beyond }
+  books = audited(Setup { ..stuck_line, order }).books
+  expect books.stale.count == stale and books.left_over.count == 8 - stale
 }
 
 test "the books balance wherever the line is interrupted" {
