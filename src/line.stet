@@ -5,7 +5,7 @@ import ./events { Event, Events }
 import ./grams { Grams }
 import ./hardware { Mechanism, Percent }
 import ./policy { Choice, Patience }
-import ./timeline { Alarms, Speed, Timeline, Turn }
+import ./timeline { Alarms, Speed, Timeline, Turn, no_deadline }
 import ./weigher { Bagger, Books, Load, Offer, Order, Weigher }
 
 // allow(slow-guard): Sealing a bag checks each hopper for a promise, and there are at most 32.
@@ -148,7 +148,7 @@ fn try_gate(turn: Turn, hopper: Size, edit mechanism: Mechanism, stuck_chance: P
 fn run_bagger(turn: Turn, bagger: Bagger, setup: Setup) {
   loop {
     // If the other bagger has the last bag, stand by in case it's rejected.
-    while not Machine.open_bag(bagger) { turn.wait(forever) }
+    while not Machine.open_bag(bagger) { turn.wait(no_deadline) }
 
     fill_bag(turn, bagger, setup)
     weight = Machine.bag_weight(bagger)
@@ -162,7 +162,7 @@ fn run_bagger(turn: Turn, bagger: Bagger, setup: Setup) {
 // If a stuck gate leaves the bag short, this tops it up from other hoppers. It gives up when the
 // bag can't be held any longer, or what's in it would go stale first.
 fn fill_bag(turn: Turn, bagger: Bagger, setup: Setup) {
-  var deadline = forever
+  var deadline = no_deadline
   while Machine.shortfall(bagger) > 0 {
     hoppers = choose_hoppers(turn, bagger, setup, deadline) else return
     open_gates(turn, bagger, hoppers)
@@ -214,7 +214,7 @@ fn usable_offers() -> List<Offer> {
 fn time_to_age(order: Order) -> Duration { order.max_wait / 2 - hardware.gate_time }
 
 fn first_aging_time(order: Order) -> Duration {
-  usable_offers().map(offer => offer.load.filled_at + time_to_age(order)).min() else forever
+  usable_offers().map(offer => offer.load.filled_at + time_to_age(order)).min() else no_deadline
 }
 
 // Has the hoppers open their gates, all at once, and waits to hear from each of them.
@@ -225,5 +225,5 @@ fn open_gates(turn: Turn, bagger: Bagger, hoppers: [Size]) {
   }
 
   record(:chose(bagger, hoppers))
-  while Machine.is_expecting(bagger) { turn.wait(forever) }
+  while Machine.is_expecting(bagger) { turn.wait(no_deadline) }
 }

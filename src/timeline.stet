@@ -5,6 +5,9 @@ import tasks
 
 const turn_given = tasks.Notify.new()
 
+// This is about 31,000 years. `forever` won't do, since a very large order outlasts its 31.
+pub const no_deadline = 1_000_000_000_000s
+
 pub shared port Timeline = Alarms { now, nudge, has_turn, end_turn }
 
 pub type Alarms { time: Duration = 0s, due: List<Duration>, running: Size = 0 }
@@ -22,7 +25,7 @@ fn Alarms.has_turn(self, task: Size) -> Bool { @running == task }
 fn Alarms.end_turn(edit self, until: Duration) {
   @due[@running] = max(until, @time)
   @running = @due.find_min_by(due => due) else panic("the running task has an alarm")
-  if @due[@running] >= forever { panic("every task is waiting for another") }
+  if @due[@running] >= no_deadline { panic("every task is waiting for another") }
   @time = @due[@running]
   turn_given.derive(@running).wake_all()
 }
@@ -51,7 +54,7 @@ pub fn run(task_count: Size, speed: Speed?, work: concurrent fn(Size, Turn) fail
   })
 }
 
-// Waits until the time is `deadline`, which may be `forever`, or until this task is nudged.
+// Waits until the time is `deadline`, which may be `no_deadline`, or until this task is nudged.
 pub fn Turn.wait(self, deadline: Duration) {
   Timeline.end_turn(deadline)
   @come()

@@ -32,7 +32,7 @@ test "a nudge ends a wait, but not a sleep" {
       Timeline.nudge(1)
       Timeline.nudge(2)
     } else {
-      if task == 1 { turn.wait(forever) } else { turn.sleep(1s) }
+      if task == 1 { turn.wait(no_deadline) } else { turn.sleep(1s) }
       note(task)
     }
 
@@ -40,6 +40,12 @@ test "a nudge ends a wait, but not a sleep" {
   })
 
   expect Diary.all() == ["1 at 100", "2 at 1000"]
+}
+
+test "a run can last for centuries" {
+  century = 24h * 36_525
+  run(3, none, (task, turn) => turn.sleep(century * (task + 2)))
+  expect Timeline.now() == century * 2
 }
 
 test "a speed ties simulated time to the real clock" {
