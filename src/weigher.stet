@@ -83,7 +83,14 @@ pub type Weigher {
       loads_in(@bags[side]).size == 0 or loads_in(@bags[side]) == loads_in(old @bags[side])
     }
   }
-  claim every method except [seal] { @books.good == old @books.good }
+  claim every method except [seal] {
+    @books.good == old @books.good and @books.rejected == old @books.rejected
+  }
+
+  // The rest of the books only change in the steps that say by how much.
+  claim every method except [fill] { @books.fed == old @books.fed }
+  claim every method except [discard_if_stale, drain] { @books.stale == old @books.stale }
+  claim every method except [drain] { @books.left_over == old @books.left_over }
 
   claim every method {
     @order == old @order
@@ -102,9 +109,14 @@ spec fn is_one_more(before: Tally, after: Tally, tenths: Int) -> Bool {
   after.count == before.count + 1 and after.weight.units == before.weight.units + tenths
 }
 
-spec fn in_hopper(hopper: Hopper) -> Int {
-  if hopper.load() is some(load) { load.weight.units } else { 0 }
+spec fn held_by(hopper: Hopper) -> [Load] {
+  match hopper {
+    :empty => []
+    :settling(load) | :ready(load) | :promised(load, _) | :stuck(load) => [load]
+  }
 }
+
+spec fn in_hopper(hopper: Hopper) -> Int { held_by(hopper).sum(load => load.weight.units) }
 
 spec fn loads_in(bag: Bag?) -> [Load] {
   if bag is some(open) { open.loads } else { [] }
@@ -140,6 +152,7 @@ pub fn Weigher.is_complete(self) -> Bool {
 pub fn Weigher.fill(edit self, hopper: Size, load: Load) {
   require @hoppers[hopper] is :empty
   claim @hoppers[hopper] == :settling(load)
+  claim is_one_more(old @books.fed, @books.fed, load.weight.units)
 
   @hoppers[hopper] = :settling(load)
   @books.fed.add(load.weight)
@@ -164,7 +177,11 @@ pub fn Weigher.open_bag(edit self, bagger: Bagger) -> Bool {
 pub fn Weigher.promise(edit self, hopper: Size, bagger: Bagger) -> Bool {
   require @bags[Int(bagger)] is not none
   claim result == (old @hoppers[hopper] is :ready(_))
-  claim if result { @hoppers[hopper].is_promised_to(bagger) } else { self == old self }
+  claim if result {
+    @hoppers[hopper] is :promised(_, holder) and holder == bagger
+  } else {
+    self == old self
+  }
 
   :ready(load) = @hoppers[hopper] else return false
   @hoppers[hopper] = :promised(load, bagger)
@@ -252,7 +269,11 @@ pub fn Weigher.drain(edit self, now: Duration) {
   // The books then account for all that was fed.
   claim @books.fed.weight.units == accounted_for(@books)
 
+  // Each load that was left is counted once: as stale if it's beyond the limit, or else as fresh.
+  claim is_written_off(old @books, @books, loads_inside(old self), @order.max_wait, now)
+
   for at, hopper in @hoppers {
+    invariant is_written_off(old @books, @books, held_by_all(@hoppers[..at]), @order.max_wait, now)
     invariant accounted_for(@books)
       == accounted_for(old @books) + @hoppers[..at].sum(done => in_hopper(done))
 
@@ -260,15 +281,51 @@ pub fn Weigher.drain(edit self, now: Duration) {
   }
 
   if @bags[0] is some(bag) { @books.write_off(bag.loads, @order, now) }
+
+  // Adding one bag at a time keeps the proof quick.
+  prove is_written_off(
+    old @books,
+    @books,
+    held_by_all(@hoppers) + loads_in(@bags[0]),
+    @order.max_wait,
+    now,
+  )
   if @bags[1] is some(bag) { @books.write_off(bag.loads, @order, now) }
   @hoppers = List.filled(@hoppers.size, Hopper.empty)
   @bags = [none, none]
 }
 
+spec fn held_by_all(hoppers: [Hopper]) -> [Load] { hoppers.flat_map(hopper => held_by(hopper)) }
+
+spec fn loads_inside(weigher: Weigher) -> [Load] {
+  held_by_all(weigher.hoppers) + loads_in(weigher.bags[0]) + loads_in(weigher.bags[1])
+}
+
+spec fn is_written_off(
+  before: Books,
+  after: Books,
+  loads: [Load],
+  limit: Duration,
+  now: Duration,
+) -> Bool {
+  stale = loads.filter(load => now - load.filled_at > limit)
+  fresh = loads.filter(load => now - load.filled_at <= limit)
+  has_added(before.stale, after.stale, stale)
+    and has_added(before.left_over, after.left_over, fresh)
+}
+
+spec fn has_added(before: Tally, after: Tally, loads: [Load]) -> Bool {
+  after.count == before.count + loads.size
+    and after.weight.units == before.weight.units + loads.sum(load => load.weight.units)
+}
+
 fn Books.write_off(edit self, loads: [Load], order: Order, now: Duration) {
+  claim is_written_off(old self, self, loads, order.max_wait, now)
   claim accounted_for(self) == accounted_for(old self) + loads.sum(load => load.weight.units)
 
-  for load in loads {
+  for at, load in loads {
+    invariant is_written_off(old self, self, loads[..at], order.max_wait, now)
+
     if order.is_stale(load, now) { @stale.add(load.weight) } else { @left_over.add(load.weight) }
   }
 }
