@@ -64,6 +64,12 @@ fn record(event: Event) { Events.record(Timeline.now(), event) }
 
 // A cancel stops the line early, and the outcome still accounts for all that was fed.
 pub fn run(setup: Setup) -> Outcome {
+  // No other code gets around the claims of these functions.
+  claim never uses Machine.settle except [let_settle]
+  claim never uses Machine.fill except [run_hopper]
+  claim never uses Machine.discard_if_stale except [run_hopper]
+  claim never uses Machine.seal except [run_bagger]
+
   task_count = first_hopper_task + setup.hoppers
   with Machine = Weigher.new(setup.order, setup.hoppers), Timeline = Alarms.new(task_count) {
     timeline.run(task_count, setup.speed, (task, turn) => {
@@ -99,6 +105,10 @@ fn watch_for_stall(turn: Turn) {
 }
 
 fn run_hopper(turn: Turn, hopper: Size, setup: Setup) {
+  // A load's age is taken from the line's clock.
+  claim before Machine.fill(_, load) { last Timeline.now returned now and load.filled_at == now }
+  claim before Machine.discard_if_stale(_, time) { last Timeline.now returned now and time == now }
+
   var mechanism = Mechanism.new(setup.seed, hopper)
   loop {
     match Machine.hopper(hopper) {
@@ -109,9 +119,7 @@ fn run_hopper(turn: Turn, hopper: Size, setup: Setup) {
         record(:filled(hopper, weight))
       }
       :settling(_) => {
-        turn.sleep(mechanism.settling_time())
-        Machine.settle(hopper)
-        record(:settled(hopper))
+        let_settle(turn, hopper, edit mechanism)
         nudge_baggers()
       }
       :ready(load) => if Machine.discard_if_stale(hopper, Timeline.now()) {
@@ -132,6 +140,17 @@ fn run_hopper(turn: Turn, hopper: Size, setup: Setup) {
   }
 }
 
+fn let_settle(turn: Turn, hopper: Size, edit mechanism: Mechanism) {
+  // However the scale was disturbed, it's left alone for the whole of its settling time.
+  claim before Machine.settle(_) {
+    last Turn.sleep(_, rest) returned _ and 250ms <= rest <= 900ms
+  }
+
+  turn.sleep(mechanism.settling_time())
+  Machine.settle(hopper)
+  record(:settled(hopper))
+}
+
 fn try_gate(turn: Turn, hopper: Size, edit mechanism: Mechanism, stuck_chance: Percent) {
   if mechanism.sticks(stuck_chance) {
     turn.sleep(hardware.gate_time)
@@ -146,6 +165,9 @@ fn try_gate(turn: Turn, hopper: Size, edit mechanism: Mechanism, stuck_chance: P
 
 // Returns when this bagger seals the order's last bag, which stops the line.
 fn run_bagger(turn: Turn, bagger: Bagger, setup: Setup) {
+  // A bag is judged by the time at which it's sealed.
+  claim before Machine.seal(_, time) { last Timeline.now returned now and time == now }
+
   loop {
     // If the other bagger has the last bag, stand by in case it's rejected.
     while not Machine.open_bag(bagger) { turn.wait(no_deadline) }

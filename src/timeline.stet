@@ -11,6 +11,9 @@ pub const no_deadline = 1_000_000_000_000s
 pub shared port Timeline = Alarms { now, nudge, has_turn, end_turn }
 
 pub type Alarms { time: Duration = 0s, due: List<Duration>, running: Size = 0 }
+  // Time never passes a task that's due, and never runs backward.
+  claim every alarm in @due { alarm >= @time }
+  claim every method { @time >= old @time }
 
 // All of the tasks are due at once, and task 0 goes first.
 pub fn Alarms.new(task_count: Size) -> Alarms { Alarms { due: List.filled(task_count, 0s) } }
@@ -62,6 +65,12 @@ pub fn Turn.wait(self, deadline: Duration) {
 
 // Waits for all of `duration`, even if this task is nudged.
 pub fn Turn.sleep(self, duration: Duration) {
+  claim if succeeds {
+    Timeline.now.calls[0].result is some(start)
+      and last Timeline.now returned end
+      and end >= start + duration
+  }
+
   deadline = Timeline.now() + duration
   while Timeline.now() < deadline { @wait(deadline) }
 }
