@@ -7,7 +7,7 @@ pub data Combination {
 }
 
 // Says whether some of the first `count` portions add up to exactly `total`.
-spec fn can_make(portions: [Portion], count: Int, total: Int) -> Bool {
+pub spec fn can_make(portions: [Portion], count: Int, total: Int) -> Bool {
   claim if result { total >= 0 }
 
   if count <= 0 or count > portions.size { return total == 0 }

@@ -338,7 +338,11 @@ pub fn Weigher.bag_weight(self, bagger: Bagger) -> Grams {
 }
 
 // Returns what the bagger's open bag still needs, which is 0 or less once it's full.
-pub fn Weigher.shortfall(self, bagger: Bagger) -> Grams { @order.label - @bag_weight(bagger) }
+pub fn Weigher.shortfall(self, bagger: Bagger) -> Grams {
+  claim result.units == @order.label.units - in_bag(@bags[Int(bagger)])
+
+  @order.label - @bag_weight(bagger)
+}
 
 // Returns the last time at which the bagger's bag is all fresh, or none while it's empty.
 pub fn Weigher.fresh_until(self, bagger: Bagger) -> Duration? {
@@ -348,8 +352,22 @@ pub fn Weigher.fresh_until(self, bagger: Bagger) -> Duration? {
 
 pub data Offer { hopper: Size, load: Load }
 
+pub spec fn has_no_repeats(offers: [Offer]) -> Bool {
+  every i in 0..offers.size {
+    every j in 0..i { offers[i].hopper != offers[j].hopper }
+  }
+}
+
 // Returns the hoppers that are settled and free, and would still be fresh at `sealed_by`.
 pub fn Weigher.offers(self, sealed_by: Duration) -> List<Offer> {
+  claim every offer: Offer {
+    result.has(offer)
+      == (@hoppers.get(offer.hopper) == :ready(offer.load)
+        and sealed_by - offer.load.filled_at <= @order.max_wait)
+  }
+
+  claim has_no_repeats(result)
+
   var offers = List<Offer>()
   for hopper, state in @hoppers {
     if state is :ready(load) and not @order.is_stale(load, sealed_by) {
