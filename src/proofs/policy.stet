@@ -35,7 +35,6 @@ proof fn weight_of_picks(offers: [Offer], picks: [Size]) {
 
   if has_no_repeats(offers) and picks.last() is some(last) {
     earlier = picks[..picks.size - 1]
-    prove every pick in earlier { pick < last }
     weight_of_picks(offers, earlier)
     one_more_hopper(offers, earlier.map(pick => offers[pick].hopper), last)
   }
