@@ -142,6 +142,7 @@ fn run_hopper(turn: Turn, hopper: Size, setup: Setup) {
 
 fn let_settle(turn: Turn, hopper: Size, edit mechanism: Mechanism) {
   // However the scale was disturbed, it's left alone for the whole of its settling time.
+  claim Machine.fill never called and Machine.unjam never called
   claim before Machine.settle(_) {
     last Turn.sleep(_, rest) returned _ and 250ms <= rest <= 900ms
   }
