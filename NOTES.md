@@ -18,8 +18,9 @@
 - A hopper takes 300 to 600 ms to fill, 250 to 900 ms to settle and 120 to 200 ms to drop its load. A bagger takes 1 s to form its next bag.
 - A stuck gate drops nothing, is noticed after 400 ms, and is freed 2 to 25 s later. The hopper then settles again. If its load went stale meanwhile, that's when it's discarded.
 - A bagger only picks loads that will be fresh for another 400 ms. If the oldest would be halfway to the limit by then, it's always picked, even if that gives more away.
-- A bagger waits for a better combination only if the best one gives away more than `--good-enough`, has no such aging load, and some hopper is filling or settling. `--patience` counts from its first workable combination, and starts again for a top-up.
-- A short bag has 1 s to find a top-up, or less if what's in it would go stale. Then it's rejected, its product is lost, and another bag is made. A bag that's still empty just goes on waiting.
+- A bagger waits for a better combination only if the best one gives away more than `--good-enough`, has no such aging load, and some hopper is filling or settling. It chooses the moment that one of those stops being true. `--patience` counts from its first workable combination, and starts again for a top-up.
+- A short bag has 1 s to find a top-up, or less if what's in it would go stale. That doesn't start again if the top-up sticks too. A top-up that's on offer at the deadline is taken, but a hopper that settles at that very moment is too late. Without one it's rejected, its product is lost, and another bag is made. A bag that's still empty just goes on waiting.
+- While one bagger has the order's last bag, the other stands by, and takes over at once if it's rejected.
 - A bag that's open when the line stops isn't a reject. Its loads count as left over or stale.
 - The line is checked every 10 simulated minutes, and gives up if it has made no good bag since the last check.
 - There are 8 to 32 hoppers, since 8 loads always fill a bag, and the search slows quickly with more. A label is at most 100 kg, which keeps the totals far from overflowing.

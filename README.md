@@ -34,25 +34,43 @@ Product only moves through src/weigher.stet. Whatever order the hoppers and bagg
 - Only a hopper that's marked as settled and free can be promised, and a promise never passes to another bag. A bag only gets product from a hopper that was promised to it.
 - When a settled, free hopper is checked, its load is discarded and counted exactly if it has waited beyond the limit.
 - All that was fed is in a hopper, an open bag or the books, to the tenth of a gram. Once the machine is cleared, it's all in the books.
+- Each load that's cleared out is counted once, by number and by weight: as stale if it's beyond the limit, or else as left over.
 - There are never more good bags than were ordered, and the order isn't complete with fewer.
 
-The search in src/combination.stet is proved to find the lightest combination that reaches its target, whenever there is one.
+For a bagger's choice:
+- The hoppers on offer are just those that are settled, free and still fresh at the time that's asked about.
+- The choice is the lightest combination of the offers that makes up what the bag lacks, and there is one whenever they weigh enough. If the oldest load is aging, the choice has it, and is the lightest that does. If several are equally old, it has one of them, but it's only tested that it's the lightest with that one.
+- These proofs stop at src/line.stet, which works out the times for "fresh" and "aging", and passes the offers on. That part is only tested.
+
+For the rest of the line:
+- A hopper is only marked as settled after its task has slept for a full 250 to 900 ms, whether it was just filled or just freed.
+- Loads are dated and checked, and bags are sealed, by the line's clock, which never runs backward.
+- A drawn load is 16% to 34% of the label, rounded up to a tenth of a gram.
+- The number of bags, the label and `--max-wait` go unchanged from the parsed options into the line's setup.
 
 ## What's checked at run time
 A step that's out of turn, such as filling a full hopper or sealing a bag that still expects a load, stops the program.
 
 ## What's only tested
-- That the tasks give the weigher the right times, wait for a hopper to settle before they mark it, and check for stale loads on time. src/audit.tests replays whole runs against the rules, with books of its own.
-- That an order gets finished, or else the line gives up.
-- Which hoppers the search is offered, when a bagger waits, and how it tops up.
-- How the product that's cleared out at the end is split into stale and fresh.
-- The report, including the amount given away, and the options and signals.
+src/audit.tests replays whole runs against SPEC.md and NOTES.md, with books, times and a search of its own. It checks:
+- That each hopper fills, settles, drops and is freed in the times that NOTES.md gives, and that stale loads go promptly.
+- That each choice in a run is the lightest on offer at that moment, with the aging load if there is one.
+- That a bagger waits exactly when it should: to form a bag, to stand by, for a better combination or for a top-up.
+- That a short bag is rejected when its time is up, and no sooner.
+- That the line gives up exactly when a check finds no new good bag, and that the books match the events.
+
+Other tests cover:
+- That an order gets finished, and that a seed repeats a run.
+- That loads and times reach both ends of their ranges, and that gates stick as often as was asked.
+- That the machine is cleared out by the time at which the line stopped.
+- Reading the options and their defaults, the signals, the trace and the report, including the amount given away.
 
 ## The code
 | File in src/ | What it has |
 |-|-|
 | weigher.stet | The hoppers, the open bags, the books and the rules |
 | combination.stet, policy.stet | Which hoppers to open, and whether to wait |
+| proofs/policy.stet | Lemmas for the proof of a bagger's choice |
 | line.stet | A task for each hopper and each bagger, and a watchdog |
 | hardware.stet, timeline.stet | The simulated machine, and simulated time |
 | main.stet, report.stet, events.stet | The options, the report and the trace |
