@@ -1,3 +1,4 @@
+import sim
 import ./audit { Recorder }
 
 with Events = Recorder {}
@@ -207,4 +208,14 @@ test "the books balance wherever the line is interrupted" {
   setup = Setup { ..usual, stuck_chance: 20, speed: 1 }
   outcome = tasks.limit_waits(130ms * each(0..30), () => audited(setup))
   expect outcome.ending == :interrupted
+}
+
+test "an interruption in a lull doesn't count fresh loads as stale" {
+  sim.set_max_delay(0ms)
+
+  // Every gate has stuck by then, and nothing more is due until the loads are beyond the limit.
+  setup = Setup { ..with_max_wait(3s), hoppers: 8, stuck_chance: 100, speed: 1 }
+  outcome = tasks.limit_waits(2200ms, () => audited(setup))
+  expect outcome.books.stale.count == 0 and outcome.books.left_over.count == 8
+  expect outcome.elapsed == 2200ms
 }
