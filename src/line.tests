@@ -219,3 +219,21 @@ test "an interruption in a lull doesn't count fresh loads as stale" {
   expect outcome.books.stale.count == 0 and outcome.books.left_over.count == 8
   expect outcome.elapsed == 2200ms
 }
+
+type Pace = Int where 1 <= it <= 5
+
+test "a paced line is reported as it stood at the moment that it was interrupted" (
+  speed: Pace,
+  real_time: Millis,
+  max_wait: Millis,
+  stuck_chance: Percent,
+  seed: Int,
+) {
+  sim.set_max_delay(0ms)
+  order = Order { ..usual.order, bags: 1000, max_wait: Duration.from_ms(max_wait) }
+  setup = Setup { ..usual, order, hoppers: 8, stuck_chance, seed, speed }
+
+  // The audit checks the books against the outcome's time, and this checks that time.
+  outcome = tasks.limit_waits(Duration.from_ms(real_time), () => audited(setup))
+  expect outcome.ending == :interrupted and outcome.elapsed == Duration.from_ms(real_time) * speed
+}
