@@ -234,6 +234,10 @@ test "a paced line is reported as it stood at the moment that it was interrupted
   setup = Setup { ..usual, order, hoppers: 8, stuck_chance, seed, speed }
 
   // The audit checks the books against the outcome's time, and this checks that time.
-  outcome = tasks.limit_waits(Duration.from_ms(real_time), () => audited(setup))
-  expect outcome.ending == :interrupted and outcome.elapsed == Duration.from_ms(real_time) * speed
+  stopped_at = Duration.from_ms(real_time)
+  outcome = tasks.limit_waits(stopped_at, () => audited(setup))
+  expect outcome.ending == :interrupted
+
+  // A real sleep is rounded up to a millisecond, so the line can be that far behind, but not ahead.
+  expect (stopped_at - 1ms) * speed < outcome.elapsed <= stopped_at * speed
 }

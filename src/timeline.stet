@@ -8,7 +8,7 @@ const turn_given = tasks.Notify.new()
 // This is about 31,000 years. `forever` won't do, since a very large order outlasts its 31.
 pub const no_deadline = 1_000_000_000_000s
 
-pub shared port Timeline = Alarms { now, nudge, has_turn, end_turn }
+pub shared port Timeline = Alarms { now, next_due, advance, nudge, has_turn, end_turn }
 
 pub type Alarms { time: Duration = 0s, due: List<Duration>, running: Size = 0 }
   // Time never passes a task that's due, and never runs backward.
@@ -20,6 +20,11 @@ pub fn Alarms.new(task_count: Size) -> Alarms { Alarms { due: List.filled(task_c
 
 fn Alarms.now(self) -> Duration { @time }
 
+fn Alarms.next_due(self) -> Duration { @due.min() else panic("the running task has an alarm") }
+
+// Moves the time on to `until`, or as near as it can get without passing a task that's due.
+fn Alarms.advance(edit self, until: Duration) { @time = until.clamp(@time, @next_due()) }
+
 // Ends the task's `wait` now. The caller keeps its turn.
 fn Alarms.nudge(edit self, task: Size) { @due[task] = @time }
 
@@ -29,7 +34,6 @@ fn Alarms.end_turn(edit self, until: Duration) {
   @due[@running] = max(until, @time)
   @running = @due.find_min_by(due => due) else panic("the running task has an alarm")
   if @due[@running] >= no_deadline { panic("every task is waiting for another") }
-  @time = @due[@running]
   turn_given.derive(@running).wake_all()
 }
 
@@ -81,8 +85,15 @@ fn Turn.come(self) {
   // A task that gets one turn after another never really waits, so it has to look for a cancel.
   if not has_come or not tasks.yield_now() { fail Stopped {} }
 
+  due = Timeline.next_due()
   if @speed is some(speed) {
-    ahead = @started + Timeline.now() / speed - Clock.monotonic()
-    if ahead > 0s and tasks.sleep(ahead) is not :woke { fail Stopped {} }
+    ahead = @started + due / speed - Clock.monotonic()
+    if ahead > 0s and tasks.sleep(ahead) is not :woke {
+      // Only the part of the wait that really went by counts.
+      Timeline.advance((Clock.monotonic() - @started) * speed)
+      fail Stopped {}
+    }
   }
+
+  Timeline.advance(due)
 }
