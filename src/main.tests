@@ -115,3 +115,12 @@ test "Ctrl-C stops the line, and reports what was made" with scenarios {
     expect process.stdout().starts_with("Order interrupted: ")
   })
 }
+
+test "a reader that leaves the trace ends the line quietly" with scenarios {
+  with_tool(() => {
+    process = start_command("--trace --speed 1")
+    expect process.wait_for_exit(2s) is none
+    process.close_output()
+    expect process.wait_for_exit(2s) == 141 and process.stderr() == ""
+  })
+}
