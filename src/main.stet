@@ -59,6 +59,10 @@ Trace is Events {
 }
 
 fn main() -> u8 {
+  // `exit_with_signal` returns, but nothing more may be written after it.
+  claim before io.write_stdout(_) { Signals.exit_with_signal never called }
+  claim before io.report(_, _) { Signals.exit_with_signal never called }
+
   options = cli.read<Options>("weigh") catch e { return cli.report(e) }
   setup = options.setup()
   (outcome, received) = sockets.until_signal([:int, :term, :hup], 5s, () => {
