@@ -70,8 +70,7 @@ fn main() -> u8 {
   })
 
   // If the trace's reader has gone, there's nobody to read the report.
-  if received is some(:pipe) { Signals.exit_with_signal(:pipe) }
-  exit_code = print_report(setup.order, outcome)
+  exit_code: u8 = if received is some(:pipe) { 3 } else { print_report(setup.order, outcome) }
   if received is some(signal) { Signals.exit_with_signal(signal) }
   exit_code
 }

@@ -36,9 +36,10 @@ expect_text out usage
 expect_exit 143 timeout --preserve-status 2 "$PROGRAM" --bags 1000000000
 expect_text out 'Order interrupted'
 
-# So does a reader that goes away, with no report.
-"$PROGRAM" --bags 1000000000 --trace | head -n 1 > out
+# So does a reader that goes away, with no report and no complaint.
+"$PROGRAM" --bags 1000000000 --trace 2> err | head -n 1 > out
 expect_text out 'is filled with'
+diff /dev/null err
 
 # The most hoppers and the finest weights make for the longest search.
 expect_exit 0 "$PROGRAM" --bags 1000 --hoppers 32 --label 100000
