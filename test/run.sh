@@ -41,6 +41,10 @@ expect_text out 'Order interrupted'
 expect_text out 'is filled with'
 diff /dev/null err
 
+# So does a trace that can't be written, however much of the order is left.
+expect_exit 3 sh -c '"$PROGRAM" --bags 1000000000 --trace > /dev/full'
+expect_text err 'the disk is full'
+
 # The most hoppers and the finest weights make for the longest search.
 expect_exit 0 "$PROGRAM" --bags 1000 --hoppers 32 --label 100000
 expect_text out 'Order complete: 1,000 of 1,000 bags'
