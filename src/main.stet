@@ -59,6 +59,9 @@ Trace is Events {
 }
 
 fn main() -> u8 {
+  // Apart from the help and usage errors, all output goes through calls that fail if it's lost.
+  claim never uses Console.print except [cli.read, cli.report, io.with_stdout, io.write_stdout]
+
   // `exit_with_signal` returns, but nothing more may be written after it.
   claim before io.write_stdout(_) { Signals.exit_with_signal never called }
   claim before io.report(_, _) { Signals.exit_with_signal never called }
