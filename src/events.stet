@@ -1,4 +1,5 @@
 // What happens on the line, as it happens.
+import io
 import ./grams { Grams }
 import ./weigher { Bagger, Verdict }
 
@@ -14,5 +15,5 @@ pub type Event =
   | sealed(bagger: Bagger, weight: Grams, verdict: Verdict)
 
 pub port Events {
-  record(time: Duration, event: Event)
+  record(time: Duration, event: Event) fails io.Error  // A failure stops the line.
 }

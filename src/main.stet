@@ -54,7 +54,9 @@ type Trace { is_on: Bool }
 
 Trace is Events {
   fn record(self, time: Duration, event: Event) {
-    if @is_on { Console.print(report.trace_line(time, event)) }
+    if @is_on {
+      io.with_stdout(add => add("{report.trace_line(time, event)}\n"))
+    }
   }
 }
 
@@ -70,10 +72,15 @@ fn main() -> u8 {
   setup = options.setup()
   (outcome, received) = sockets.until_signal([:int, :term, :hup], 5s, () => {
     with Events = Trace { is_on: options.trace } { line.run(setup) }
-  })
+  }) catch e {
+    if e.reason is not :closed { return io.report(3, "weigh: the trace was lost: {e}") }
 
-  // If the trace's reader has gone, there's nobody to read the report.
-  exit_code: u8 = if received is some(:pipe) { 3 } else { print_report(setup.order, outcome) }
+    // The trace's reader has gone, so there's nobody to read the report.
+    Signals.exit_with_signal(:pipe)
+    return 3
+  }
+
+  exit_code = print_report(setup.order, outcome)
   if received is some(signal) { Signals.exit_with_signal(signal) }
   exit_code
 }

@@ -47,8 +47,8 @@ pub type Speed = Int where it >= 1
 pub type Turn { task: Size, speed: Speed?, started: MonotonicTime }
 
 // Runs `work` in `task_count` tasks, which has to be the number that the Alarms were made for. The
-// first task to return stops the others. With no speed, they run as fast as they can.
-pub fn run(task_count: Size, speed: Speed?, work: concurrent fn(Size, Turn) fails Stopped) {
+// first task to return or fail stops the others. With no speed, they run as fast as they can.
+pub fn run<E>(task_count: Size, speed: Speed?, work: concurrent fn(Size, Turn) fails Stopped | E) {
   started = Clock.monotonic()
   tasks.each_index(task_count, task => {
     turn = Turn { task, speed, started }
