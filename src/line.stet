@@ -66,7 +66,9 @@ fn record(event: Event) { Events.record(Timeline.now(), event) }
 pub fn run(setup: Setup) -> Outcome {
   // No other code gets around the claims of these functions.
   claim never uses Machine.settle except [let_settle]
+  claim never uses let_settle except [run_hopper]
   claim never uses Machine.fill except [run_hopper]
+  claim never uses Machine.unjam except [run_hopper]
   claim never uses Machine.discard_if_stale except [run_hopper]
   claim never uses Machine.seal except [run_bagger]
 
@@ -109,6 +111,11 @@ fn run_hopper(turn: Turn, hopper: Size, setup: Setup) {
   claim before Machine.fill(_, load) { last Timeline.now returned now and load.filled_at == now }
   claim before Machine.discard_if_stale(_, time) { last Timeline.now returned now and time == now }
 
+  // A task only disturbs and settles its own hopper.
+  claim before Machine.fill(filled, _) { filled == hopper }
+  claim before Machine.unjam(freed) { freed == hopper }
+  claim before let_settle(_, settling, _) { settling == hopper }
+
   var mechanism = Mechanism.new(setup.seed, hopper)
   loop {
     match Machine.hopper(hopper) {
@@ -143,8 +150,8 @@ fn run_hopper(turn: Turn, hopper: Size, setup: Setup) {
 fn let_settle(turn: Turn, hopper: Size, edit mechanism: Mechanism) {
   // However the scale was disturbed, it's left alone for the whole of its settling time.
   claim Machine.fill never called and Machine.unjam never called
-  claim before Machine.settle(_) {
-    last Turn.sleep(_, rest) returned _ and 250ms <= rest <= 900ms
+  claim before Machine.settle(settled) {
+    settled == hopper and last Turn.sleep(_, rest) returned _ and 250ms <= rest <= 900ms
   }
 
   turn.sleep(mechanism.settling_time())

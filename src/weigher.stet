@@ -92,6 +92,18 @@ pub type Weigher {
   claim every method except [discard_if_stale, drain] { @books.stale == old @books.stale }
   claim every method except [drain] { @books.left_over == old @books.left_over }
 
+  // Only `settle` marks a hopper as settled, and only `promise` sets one aside.
+  claim every method except [settle] {
+    every at, hopper in @hoppers {
+      if hopper is :ready(_) { hopper == (old @hoppers)[at] }
+    }
+  }
+  claim every method except [promise] {
+    every at, hopper in @hoppers {
+      if hopper is :promised(_, _) { hopper == (old @hoppers)[at] }
+    }
+  }
+
   claim every method {
     @order == old @order
       and @hoppers.size == old @hoppers.size
@@ -139,6 +151,10 @@ spec fn may_become(before: Hopper, after: Hopper) -> Bool {
   }
 }
 
+spec fn others_are_unchanged(before: [Hopper], after: [Hopper], hopper: Size) -> Bool {
+  every at, state in after { at == hopper or state == before[at] }
+}
+
 pub fn Weigher.new(order: Order, hopper_count: Size) -> Weigher {
   Weigher { order, hoppers: List.filled(hopper_count, Hopper.empty) }
 }
@@ -159,6 +175,8 @@ pub fn Weigher.fill(edit self, hopper: Size, load: Load) {
 }
 
 pub fn Weigher.settle(edit self, hopper: Size) {
+  claim @hoppers[hopper] is :ready(_) and others_are_unchanged(old @hoppers, @hoppers, hopper)
+
   :settling(load) = @hoppers[hopper] else panic("only a hopper that was disturbed can settle")
   @hoppers[hopper] = :ready(load)
 }
@@ -178,7 +196,9 @@ pub fn Weigher.promise(edit self, hopper: Size, bagger: Bagger) -> Bool {
   require @bags[Int(bagger)] is not none
   claim result == (old @hoppers[hopper] is :ready(_))
   claim if result {
-    @hoppers[hopper] is :promised(_, holder) and holder == bagger
+    @hoppers[hopper] is :promised(_, holder)
+      and holder == bagger
+      and others_are_unchanged(old @hoppers, @hoppers, hopper)
   } else {
     self == old self
   }
