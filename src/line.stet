@@ -64,6 +64,10 @@ fn record(event: Event) { Events.record(Timeline.now(), event) }
 
 // A cancel stops the line early, and the outcome still accounts for all that was fed.
 pub fn run(setup: Setup) -> Outcome {
+  // The line works to the order that it was given, and reports what `finish` found.
+  claim before Weigher.new(order, _) { order == setup.order }
+  claim if succeeds { last finish returned outcome and result == outcome }
+
   // No other code gets around the claims of these functions.
   claim never uses Machine.settle except [let_settle]
   claim never uses let_settle except [run_hopper]
@@ -71,6 +75,7 @@ pub fn run(setup: Setup) -> Outcome {
   claim never uses Machine.unjam except [run_hopper]
   claim never uses Machine.discard_if_stale except [run_hopper]
   claim never uses Machine.seal except [run_bagger]
+  claim never uses Machine.drain except [finish]
 
   task_count = first_hopper_task + setup.hoppers
   with Machine = Weigher.new(setup.order, setup.hoppers), Timeline = Alarms.new(task_count) {
@@ -84,17 +89,31 @@ pub fn run(setup: Setup) -> Outcome {
       }
     })
 
-    Machine.drain(Timeline.now())
-    ending: Ending = if Machine.is_complete() {
-      :complete
-    } else if tasks.is_canceled() {
-      :interrupted
-    } else {
-      :stalled
-    }
-
-    Outcome { ending, books: Machine.read_books(), elapsed: Timeline.now() }
+    finish()
   }
+}
+
+// Clears out the machine once the line has stopped.
+fn finish() -> Outcome {
+  // The books are read after the clear-out, which goes by the time that's reported.
+  claim before Machine.drain(time) { last Timeline.now returned now and time == now }
+  claim Machine.drain(result.elapsed) called
+  claim before Machine.read_books { Machine.drain returned _ }
+  claim last Machine.read_books returned books and result.books == books
+
+  claim (result.ending is :complete) == (last Machine.is_complete returned true)
+
+  elapsed = Timeline.now()
+  Machine.drain(elapsed)
+  ending: Ending = if Machine.is_complete() {
+    :complete
+  } else if tasks.is_canceled() {
+    :interrupted
+  } else {
+    :stalled
+  }
+
+  Outcome { ending, books: Machine.read_books(), elapsed }
 }
 
 // Returns if the line makes no progress, as when product goes stale before it can settle.

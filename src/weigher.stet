@@ -156,6 +156,9 @@ spec fn others_are_unchanged(before: [Hopper], after: [Hopper], hopper: Size) ->
 }
 
 pub fn Weigher.new(order: Order, hopper_count: Size) -> Weigher {
+  claim result.order == order and result.books == Books {}
+  claim every hopper in result.hoppers { hopper is :empty }
+
   Weigher { order, hoppers: List.filled(hopper_count, Hopper.empty) }
 }
 
@@ -251,6 +254,7 @@ pub fn Weigher.seal(edit self, bagger: Bagger, now: Duration) -> Verdict {
 
   claim if result is :good {
     is_one_more(old @books.good, @books.good, in_bag(old @bags[Int(bagger)]))
+      and @books.rejected == old @books.rejected
   } else {
     is_one_more(old @books.rejected, @books.rejected, in_bag(old @bags[Int(bagger)]))
       and @books.good == old @books.good
