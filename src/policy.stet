@@ -13,12 +13,16 @@ pub data Choice { hoppers: List<Size>, giveaway: Grams, has_aging_load: Bool = f
 pub fn choose(offers: [Offer], shortfall: Grams, aging_since: Duration) -> Choice? {
   claim if result is some(choice) { makes_up(choice, offers, shortfall.units) }
 
-  // If any load is aging, the oldest is used.
+  // If any load is aging, one of the oldest is used, and no choice with that one is lighter.
   claim if result is some(choice) {
     choice.has_aging_load == offers.any(offer => offer.load.filled_at <= aging_since)
       and if choice.has_aging_load {
         any offer in offers {
-          is_oldest(offer, offers) and choice.hoppers.has(offer.hopper)
+          is_oldest(offer, offers)
+            and choice.hoppers.has(offer.hopper)
+            and every rival: List<Size> {
+              if rival.has(offer.hopper) { beats(result, rival, offers, shortfall.units) }
+            }
         }
       }
   }
