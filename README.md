@@ -26,7 +26,7 @@ Time is simulated, so that takes an instant, and the same options always give th
     tmp/main --stuck 20 --max-wait 5s       # a bad day
     tmp/main --bags 10 --trace --speed 1    # watch it in real time
 
-`--help` lists all of the options. The exit code is 0 for a complete order, 1 if the line gave up, 2 for a wrong option and 3 if the report couldn't be written. Ctrl-C stops the line, and reports what was made.
+`--help` lists all of the options. The exit code is 0 for a complete order, 1 if the line gave up, 2 for a wrong option and 3 if the report or the trace couldn't be written. Ctrl-C stops the line, and reports what was made. The program then ends by that signal. If the trace's reader leaves, as `| head` does, it ends quietly with 141.
 
 ## What's proved
 Product only moves through src/weigher.stet. Whatever order the hoppers and baggers act in:
@@ -39,14 +39,15 @@ Product only moves through src/weigher.stet. Whatever order the hoppers and bagg
 
 For a bagger's choice:
 - The hoppers on offer are just those that are settled, free and still fresh at the time that's asked about.
-- The choice is the lightest combination of the offers that makes up what the bag lacks, and there is one whenever they weigh enough. If the oldest load is aging, the choice has it, and is the lightest that does. If several are equally old, it has one of them, but it's only tested that it's the lightest with that one.
+- The choice is the lightest combination of the offers that makes up what the bag lacks, and there is one whenever they weigh enough. If the oldest load is aging, the choice has it, and is the lightest that does. If several are equally old, that holds for one of them.
 - These proofs stop at src/line.stet, which works out the times for "fresh" and "aging", and passes the offers on. That part is only tested.
 
 For the rest of the line:
-- A hopper is only marked as settled after its task has slept for a full 250 to 900 ms, whether it was just filled or just freed.
-- Loads are dated and checked, and bags are sealed, by the line's clock, which never runs backward.
+- A hopper is only marked as settled by a task that runs that hopper, after it has slept for a full 250 to 900 ms, whether the hopper was just filled or just freed. That each hopper has just one task is only tested.
+- Loads are dated, checked and cleared out, and bags are sealed, by the line's clock, which never runs backward.
+- A run's books are read after the clear-out, and it's called complete exactly when the Weigher says so.
 - A drawn load is 16% to 34% of the label, rounded up to a tenth of a gram.
-- The number of bags, the label and `--max-wait` go unchanged from the parsed options into the line's setup.
+- The number of bags, the label and `--max-wait` go unchanged from the parsed options into the line's setup, and from there into the Weigher.
 
 ## What's checked at run time
 A step that's out of turn, such as filling a full hopper or sealing a bag that still expects a load, stops the program.
@@ -62,7 +63,8 @@ src/audit.tests replays whole runs against SPEC.md and NOTES.md, with books, tim
 Other tests cover:
 - That an order gets finished, and that a seed repeats a run.
 - That loads and times reach both ends of their ranges, and that gates stick as often as was asked.
-- That the machine is cleared out by the time at which the line stopped.
+- That a line that's stopped under `--speed` is reported as it stood at that moment.
+- That lost output gives exit code 3, and that a reader who leaves the trace ends the line quietly.
 - Reading the options and their defaults, the signals, the trace and the report, including the amount given away.
 
 ## The code
