@@ -6,7 +6,7 @@
 - **What happens to product that's in the hoppers when the order ends?** The feeders run until the last bag, so that it has as much choice as the first. What remains is cleared out, and counted as left over, or as stale if it's beyond the limit.
 - **Should a bagger give more away to keep product from going stale?** It only has to pick the one oldest load, so a line with more hoppers than it needs discards some even if no gate sticks. `--bags 20000 --hoppers 32 --max-wait 6s --stuck 0` discards 61 kg and gives away 0.1 kg. Filling a bag from aging loads alone, when they're enough, would make that 32 kg and 5 kg.
 - **Should a short bag wait for a better top-up?** It does, and the other bagger may take the one that it passed over. `--bags 20000 --stuck 10` rejects 288 bags (11 kg) and gives away 44 kg. Taking the first top-up would make that 148 bags (6 kg) and 49 kg.
-- **Should a top-up that settles exactly at the deadline count?** It doesn't. That's behind about 1 reject in 400 on a troubled line. The alternative is to let the hoppers act first in that moment.
+- **Should a top-up that settles exactly at the deadline count?** It doesn't. On a troubled line, a hopper settles at just that moment for about 1 reject in 400. The alternative is to let the hoppers act first in that moment.
 - **When should the line give up?** The spec runs it until the order is complete. It gives up after one check with no good bag, so that an impossible order ends, but that can also end one that's only slow: `--bags 100000 --stuck 70` stops at 4,444 bags. The alternatives are a longer period, or an option for it.
 - **How long should Ctrl-C wait for the trace's reader?** It waits 5 s, so a pager that's left unread for longer never gets the report. The alternative is to wait until it reads, and then SIGTERM couldn't end the program either.
 
