@@ -1,14 +1,7 @@
 # Notes
 
 ## Open questions
-- **When does product stop waiting?** The spec doesn't say. Its wait runs from when it falls into a hopper until its bag is sealed, which is the stricter reading. A wait of exactly the limit is allowed.
-- **Can a bag be too heavy?** The spec gives no upper limit, so there is none. All that's above the label counts as given away.
-- **What happens to product that's in the hoppers when the order ends?** The feeders run until the last bag, so that it has as much choice as the first. What remains is cleared out, and counted as left over, or as stale if it's beyond the limit.
-- **Should a bagger give more away to keep product from going stale?** It only has to pick the one oldest load, so a line with more hoppers than it needs discards some even if no gate sticks. `--bags 20000 --hoppers 32 --max-wait 6s --stuck 0` discards 61 kg and gives away 0.1 kg. Filling a bag from aging loads alone, when they're enough, would make that 32 kg and 5 kg.
-- **Should a short bag wait for a better top-up?** It does, and the other bagger may take the one that it passed over. `--bags 20000 --stuck 10` rejects 288 bags (11 kg) and gives away 44 kg. Taking the first top-up would make that 148 bags (6 kg) and 49 kg.
-- **Should a top-up that settles exactly at the deadline count?** It doesn't. On a troubled line, a hopper settles at just that moment for about 1 reject in 400. The alternative is to let the hoppers act first in that moment.
-- **When should the line give up?** The spec runs it until the order is complete. It gives up after one check with no good bag, so that an impossible order ends, but that can also end one that's only slow: `--bags 100000 --stuck 70` stops at 4,444 bags. The alternatives are a longer period, or an option for it.
-- **How long should Ctrl-C wait for the trace's reader?** It waits 5 s, so a pager that's left unread for longer never gets the report. The alternative is to wait until it reads, and then SIGTERM couldn't end the program either.
+There are none.
 
 ## Rules that must always hold
 1. No bag is accepted below its labeled weight, even by a tenth of a gram.
@@ -17,17 +10,43 @@
 4. Product that has waited beyond the limit never reaches a customer. It's discarded and counted.
 5. Every tenth of a gram that was fed is accounted for.
 6. The line never makes more good bags than were ordered, and only calls the order complete when it has made them all.
+7. No good bag is over its upper weight, even by a tenth of a gram, whatever the hoppers and baggers do.
+8. Only a settled load that's promised to no bag is dumped. It's counted once, as dumped.
+9. Without `--max-over` there's no upper weight and nothing is dumped. The option costs such a run no time, and changes nothing in its trace or its report.
 
 ## Other rules
+### Decided by the owner
+- Product waits from when it falls into a hopper until its bag is sealed. A wait of exactly the limit is allowed.
+- A bag can be too heavy only under `--max-over`. All that a good bag holds above its label counts as given away.
+- The feeders run until the last bag. What remains is cleared out, and counted as left over, or as stale if it's beyond the limit.
+- A bagger only has to pick one aging load, and gives no more away to save others. So a line with spare hoppers may discard product even if no gate sticks.
+- A short bag may wait for a better top-up, though the other bagger may take the one that it passed over.
+- A hopper that settles exactly at a short bag's deadline is too late.
+- The line is checked every 10 simulated minutes, and gives up if it has made no good bag since the last check, even if the order is only slow. A dump isn't progress.
+- Ctrl-C waits 5 s for the trace's reader, so a pager that's left unread for longer never gets the report.
+
+### The upper weight
+- `--max-over` is the most that a bag may weigh above its label, in whole tenths of a gram, from 0 up.
+- A combination *fits* if it brings the bag to at least its label, and no further than its upper weight, if it has one. A bagger takes only combinations that fit, even for a top-up at its deadline, and whatever `--good-enough` is.
+- One load is dumped as soon as all of these are true: a bagger has an empty bag open that nothing fits, the loads on offer together weigh at least the label, no hopper is filling, settling or promised, and neither bag holds any product. A stuck hopper doesn't hold up a dump.
+- The oldest load on offer is dumped, from the lowest-numbered hopper in a tie. That takes no time and can't stick, and the hopper refills as usual.
+
+### The report
+- It has a row for dumped loads just when `--max-over` is given, even if there are none.
+- However the run ended, its last lines give what was lost, the weights of the lightest and heaviest good bags (or `none`), and the good bags a minute.
+- Lost is the rejected bags, the stale loads and the dumped loads, but not fresh leftovers. The rate is over the time as the heading shows it, to the millisecond.
+- In those lines halves round up. The share that's lost is 0.00% if nothing was fed, and the rate is 0.0 if no time passed.
+
+### The line
 - A load is 16% to 34% of the label, rounded up to a tenth of a gram. A settled scale reads it exactly.
 - A hopper takes 300 to 600 ms to fill, 250 to 900 ms to settle and 120 to 200 ms to drop its load. A bagger takes 1 s to form its next bag.
 - A stuck gate drops nothing, is noticed after 400 ms, and is freed 2 to 25 s later. The hopper then settles again. If its load went stale meanwhile, that's when it's discarded.
-- A bagger only picks loads that will be fresh for another 400 ms. If the oldest would be halfway to the limit by then, it's always picked, even if that gives more away.
-- A bagger waits for a better combination only if the best one gives away more than `--good-enough`, has no such aging load, and some hopper is filling or settling. It chooses the moment that one of those stops being true. `--patience` counts from its first workable combination, and starts again for a top-up.
-- A short bag has 1 s to find a top-up, or less if what's in it would go stale. That doesn't start again if the top-up sticks too. A top-up that's on offer at the deadline is taken, but a hopper that settles at that very moment is too late. Without one it's rejected, its product is lost, and another bag is made. A bag that's still empty just goes on waiting.
+- A bagger only picks loads that will be fresh for another 400 ms. Those are *on offer*, and one that would be halfway to the limit by then is *aging*.
+- A bagger takes the oldest aging load that's in any combination that fits, in the lightest one that has it, even if that gives more away. If no aging load is in one, it chooses and waits as though none were aging.
+- A bagger waits for a better combination only if the best one that fits gives away more than `--good-enough`, has no aging load, and some hopper is filling or settling. It chooses the moment that one of those stops being true. `--patience` counts from its first combination that fits, and starts again for a top-up.
+- A short bag has 1 s to find a top-up that fits, or less if what's in it would go stale. That doesn't start again if the top-up sticks too. A top-up that's on offer at the deadline is taken. Without one the bag is rejected as underweight, its product is lost, and another bag is made. A bag that's still empty just goes on waiting.
 - While one bagger has the order's last bag, the other stands by, and takes over at once if it's rejected.
 - A bag that's open when the line stops isn't a reject. Its loads count as left over or stale.
 - Under `--speed`, simulated time never gets ahead of the real clock, so an interrupted line is reported as of that moment, to within a real millisecond if the computer keeps up.
 - The line stops as soon as its trace can't be written, and there's then no report.
-- The line is checked every 10 simulated minutes, and gives up if it has made no good bag since the last check.
-- There are 8 to 32 hoppers, since 8 loads always fill a bag, and the search slows quickly with more. A label is at most 100 kg, which keeps the totals far from overflowing.
+- There are 8 to 32 hoppers, since 8 loads always reach the label, and the search slows quickly with more. A label is at most 100 kg, which keeps the totals far from overflowing.
