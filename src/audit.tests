@@ -321,5 +321,7 @@ fn Replay.check_outcome(self, outcome: Outcome) {
   expect tenths_of(books.left_over) == total(left_over)
   expect tenths_of(books.fed) == total(@fed)
   expect tenths_of(books.good) == total(@good)
+  expect books.good_weights?.lightest.units == @good.min()
+  expect books.good_weights?.heaviest.units == @good.max()
   expect tenths_of(books.rejected) == total(@rejected)
 }

@@ -95,7 +95,13 @@ test "an order that can't be filled is reported, and is an error" with scenarios
     ran = run_command("--hoppers 8 --max-wait 100ms")
     expect ran.exit_code == 1
     expect ran.stdout.starts_with("Order stalled: 0 of 200 bags of 50.0 g in 600.000 s\n")
-    expect ran.stdout.ends_with("Given away: 0.0 g\n")
+    expect ran.stdout.ends_with("""
+      Given away: 0.0 g
+      Lost: 58,568.8 g (100.00% of all fed)
+      Bag weights: none
+      Good bags a minute: 0.0
+
+      """)
     expect ran.stderr == "weigh: gave up, since no good bag was made in 600s\n"
   })
 }

@@ -3,7 +3,11 @@ import unicode
 import ./events { Event }
 import ./grams { Grams }
 import ./line { Outcome }
-import ./weigher { Order, Tally }
+import ./weigher { Books, Order, Tally, WeightRange }
+
+type Percentage = Decimal(2)
+type Rate = Decimal(1)
+type Seconds = Decimal(3)
 
 pub fn summary(order: Order, outcome: Outcome) -> Text {
   books = outcome.books
@@ -22,6 +26,9 @@ pub fn summary(order: Order, outcome: Outcome) -> Text {
     {lines}
     Stuck gates: {books.stuck_gates.with_commas()}
     {giveaway_line(order, books.good)}
+    {loss_line(books)}
+    Bag weights: {weight_range(books.good_weights)}
+    Good bags a minute: {bags_a_minute(books.good.count, outcome.elapsed)}
 
     """
 }
@@ -44,6 +51,29 @@ fn giveaway_line(order: Order, good: Tally) -> Text {
   if good.count == 0 { return "Given away: {in_grams(extra)}" }
   percent = 100.0 * F64(extra) / F64(order.label * good.count)
   "Given away: {in_grams(extra)} ({percent.to_fixed(2)}% over the labels)"
+}
+
+fn loss_line(books: Books) -> Text {
+  lost = books.rejected.weight + books.stale.weight
+  "Lost: {in_grams(lost)} ({percentage(lost, books.fed.weight)}% of all fed)"
+}
+
+fn percentage(part: Grams, whole: Grams) -> Percentage {
+  if whole == 0 { return 0 }
+  hundredths = part.units.mul_div(10_000, whole.units, :half_up) else panic("it's at most 100%")
+  Percentage.units(hundredths)
+}
+
+fn weight_range(range: WeightRange?) -> Text {
+  weights = range else return "none"
+  "{in_grams(weights.lightest)} to {in_grams(weights.heaviest)}"
+}
+
+// This goes by the time as the heading rounds it, so that the two agree.
+fn bags_a_minute(bags: Size, elapsed: Duration) -> Rate {
+  time = Seconds.read(seconds(elapsed)) else panic("the heading's time is a number")
+  if time == 0 { return 0 }
+  Rate.from_ratio(bags * 60_000, time.units, :half_up) else panic("a bag takes time to make")
 }
 
 pub fn trace_line(time: Duration, event: Event) -> Text {
@@ -72,4 +102,6 @@ fn number(hopper: Size) -> Text { "{hopper + 1}" }
 
 fn in_grams(weight: Grams) -> Text { "{weight.text().with_commas()} g" }
 
-fn in_seconds(time: Duration) -> Text { "{time.float_seconds().to_fixed(3)} s" }
+fn in_seconds(time: Duration) -> Text { "{seconds(time)} s" }
+
+fn seconds(time: Duration) -> Text { time.float_seconds().to_fixed(3) }

@@ -1,5 +1,3 @@
-import ./weigher { Books }
-
 const order = Order { bags: 40, label: 50.0, max_wait: 20s }
 
 test "a complete order" {
@@ -10,6 +8,7 @@ test "a complete order" {
     stale: Tally { count: 2, weight: 24.8 },
     left_over: Tally { count: 7, weight: 87.4 },
     stuck_gates: 3,
+    good_weights: WeightRange { lightest: 50.0, heaviest: 51.2 },
   }
 
   expect summary(order, Outcome { ending: :complete, books, elapsed: 25250ms }) == """
@@ -23,8 +22,33 @@ test "a complete order" {
 
     Stuck gates: 3
     Given away: 3.2 g (0.16% over the labels)
+    Lost: 62.9 g (2.92% of all fed)
+    Bag weights: 50.0 g to 51.2 g
+    Good bags a minute: 95.0
 
     """
+}
+
+test "a line that's stopped before anything happens" {
+  text = summary(order, Outcome { ending: :interrupted, books: Books {}, elapsed: 0s })
+  expect text.lines().last_items(3)
+    == ["Lost: 0.0 g (0.00% of all fed)", "Bag weights: none", "Good bags a minute: 0.0"]
+}
+
+// Halves round up, even those that a float holds as just below a half.
+test percentage {
+  0.1, 80.0      => 0.13
+  0.1, 80.1      => 0.12
+  20.1, 2000.0   => 1.01
+  2000.0, 2000.0 => 100.00
+}
+
+test bags_a_minute {
+  1, 48s        => 1.3
+  1, 48001ms    => 1.2
+  1, 48000400us => 1.3  // The heading says 48.000 s.
+  3, 1200s      => 0.2
+  0, 400us      => 0.0
 }
 
 test trace_line {

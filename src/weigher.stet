@@ -44,6 +44,13 @@ fn Tally.add(edit self, weight: Grams) {
   @weight += weight
 }
 
+pub data WeightRange { lightest: Grams, heaviest: Grams }
+
+fn widened(range: WeightRange?, weight: Grams) -> WeightRange {
+  known = range else return WeightRange { lightest: weight, heaviest: weight }
+  WeightRange { lightest: min(known.lightest, weight), heaviest: max(known.heaviest, weight) }
+}
+
 pub data Books {
   fed: Tally = Tally {},
   good: Tally = Tally {},
@@ -51,6 +58,7 @@ pub data Books {
   stale: Tally = Tally {},      // These loads were discarded, and aren't in any sealed bag.
   left_over: Tally = Tally {},  // These loads were still fresh when the line stopped.
   stuck_gates: Size = 0,
+  good_weights: WeightRange? = none,
 }
 
 pub type Weigher {
@@ -84,7 +92,9 @@ pub type Weigher {
     }
   }
   claim every method except [seal] {
-    @books.good == old @books.good and @books.rejected == old @books.rejected
+    @books.good == old @books.good
+      and @books.good_weights == old @books.good_weights
+      and @books.rejected == old @books.rejected
   }
 
   // The rest of the books only change in the steps that say by how much.
@@ -119,6 +129,13 @@ spec fn accounted_for(books: Books) -> Int {
 
 spec fn is_one_more(before: Tally, after: Tally, tenths: Int) -> Bool {
   after.count == before.count + 1 and after.weight.units == before.weight.units + tenths
+}
+
+// The range takes in one more weight, and grows no further than it has to.
+spec fn takes_in(before: WeightRange?, after: WeightRange?, tenths: Int) -> Bool {
+  after is some(range)
+    and range.lightest.units == min(before?.lightest.units else tenths, tenths)
+    and range.heaviest.units == max(before?.heaviest.units else tenths, tenths)
 }
 
 spec fn held_by(hopper: Hopper) -> [Load] {
@@ -254,15 +271,24 @@ pub fn Weigher.seal(edit self, bagger: Bagger, now: Duration) -> Verdict {
 
   claim if result is :good {
     is_one_more(old @books.good, @books.good, in_bag(old @bags[Int(bagger)]))
+      and takes_in(old @books.good_weights, @books.good_weights, in_bag(old @bags[Int(bagger)]))
       and @books.rejected == old @books.rejected
   } else {
     is_one_more(old @books.rejected, @books.rejected, in_bag(old @bags[Int(bagger)]))
       and @books.good == old @books.good
+      and @books.good_weights == old @books.good_weights
   }
 
   bag = @bags[Int(bagger)].take() else panic("only an open bag can be sealed")
   verdict = @order.judge(bag, now)
-  if verdict is :good { @books.good.add(bag.weight()) } else { @books.rejected.add(bag.weight()) }
+  weight = bag.weight()
+  if verdict is :good {
+    @books.good.add(weight)
+    @books.good_weights = widened(@books.good_weights, weight)
+  } else {
+    @books.rejected.add(weight)
+  }
+
   verdict
 }
 

@@ -27,7 +27,18 @@ test "a bag at its label is good, and one a tenth of a gram below is rejected" {
     fed: Tally { count: 4, weight: 49.9 },
     good: Tally { count: 1, weight: 25.0 },
     rejected: Tally { count: 1, weight: 24.9 },
+    good_weights: WeightRange { lightest: 25.0, heaviest: 25.0 },
   }
+}
+
+test "the books keep the lightest and the heaviest good bag" {
+  var weigher = settled([26.0, 27.5, 9.0, 25.1, 26.5], bags: 4)
+  for hopper in 0..5 {
+    weigher.load_bag(:left, [hopper])
+    _ = weigher.seal(:left, 1s)
+  }
+
+  expect weigher.books.good_weights == WeightRange { lightest: 25.1, heaviest: 27.5 }
 }
 
 test "a hopper can't be promised until it has settled" {
