@@ -2,7 +2,7 @@ import cli
 import io
 import sockets
 import ./events { Event, Events }
-import ./grams { Grams }
+import ./grams { Giveaway, Grams }
 import ./hardware { Percent }
 import ./line { HopperCount, Outcome, Setup }
 import ./policy { Patience }
@@ -32,7 +32,6 @@ Options is cli.Cli {
 type Label = Grams where 0.1 <= it <= 100_000
 type MaxWait = Duration where it > 0s, "must be above 0"
 type Delay = Duration where it >= 0s, "can't be negative"
-type Giveaway = Grams where it >= 0
 
 fn Options.setup(self) -> Setup {
   // The rules are applied to just the order and the limit that the user gave.

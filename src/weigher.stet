@@ -1,6 +1,6 @@
 // The state of the machine: its hoppers, its open bags and its books. Product only moves through
 // the methods here, which never wait, so the rules hold however the callers take turns.
-import ./grams { Grams, Portion }
+import ./grams { Giveaway, Grams, Portion }
 
 pub type BagCount = Int where it >= 1
 
@@ -8,6 +8,7 @@ pub data Order {
   bags: BagCount,
   label: Portion,
   max_wait: Duration,  // This is the longest from filling a hopper to sealing its product in a bag.
+  max_over: Giveaway? = none,  // Without this, a bag has no upper weight.
 }
 
 pub type Bagger = left | right
@@ -34,7 +35,7 @@ pub data Bag { loads: List<Load> = [] }
 
 pub fn Bag.weight(self) -> Grams { @loads.sum(load => Grams(load.weight)) }
 
-pub type Verdict = good | underweight | stale
+pub type Verdict = good | underweight | overweight | stale
 
 // A number of bags or loads, and what they weigh together.
 pub data Tally { count: Size = 0, weight: Grams = 0 }
@@ -79,6 +80,12 @@ pub type Weigher {
 
   // Customers get at least what they pay for.
   claim @books.good.weight.units >= @books.good.count * @order.label.units
+
+  // Even the heaviest good bag is within the upper weight, and the lightest is up to its label.
+  claim (@books.good_weights is none) == (@books.good.count == 0)
+  claim if @books.good_weights is some(range) {
+    range.lightest >= @order.label and is_within_upper_weight(@order, range.heaviest.units)
+  }
 
   // A promise is always to a bag that's open, so it can't carry over to the bagger's next one.
   claim every hopper in @hoppers {
@@ -125,6 +132,10 @@ spec fn accounted_for(books: Books) -> Int {
     + books.rejected.weight.units
     + books.stale.weight.units
     + books.left_over.weight.units
+}
+
+spec fn is_within_upper_weight(order: Order, tenths: Int) -> Bool {
+  if order.max_over is some(most) { tenths <= order.label.units + most.units }
 }
 
 spec fn is_one_more(before: Tally, after: Tally, tenths: Int) -> Bool {
@@ -262,9 +273,11 @@ pub fn Weigher.is_expecting(self, bagger: Bagger) -> Bool {
 pub fn Weigher.seal(edit self, bagger: Bagger, now: Duration) -> Verdict {
   require not @is_expecting(bagger)
 
-  // A bag is good exactly when it's up to its label, and none of it has waited beyond the limit.
+  // A bag is good exactly when it's up to its label and within any upper weight, and none of it has
+  // waited beyond the limit.
   claim (result is :good)
     == (in_bag(old @bags[Int(bagger)]) >= @order.label.units
+      and is_within_upper_weight(@order, in_bag(old @bags[Int(bagger)]))
       and every load in loads_in(old @bags[Int(bagger)]) {
         now - load.filled_at <= @order.max_wait
       })
@@ -294,6 +307,7 @@ pub fn Weigher.seal(edit self, bagger: Bagger, now: Duration) -> Verdict {
 
 fn Order.judge(self, bag: Bag, now: Duration) -> Verdict {
   if bag.weight() < @label { return :underweight }
+  if @max_over is some(most) and bag.weight() - @label > most { return :overweight }
   if bag.loads.any(load => @is_stale(load, now)) { :stale } else { :good }
 }
 

@@ -1,6 +1,6 @@
 // Returns a weigher for 25 g bags whose hoppers were filled at the start, and have settled.
-fn settled(weights: [Portion], bags: BagCount = 2) -> Weigher {
-  var weigher = Weigher.new(Order { bags, label: 25.0, max_wait: 10s }, weights.size)
+fn settled(weights: [Portion], bags: BagCount = 2, max_over: Giveaway? = none) -> Weigher {
+  var weigher = Weigher.new(Order { bags, label: 25.0, max_wait: 10s, max_over }, weights.size)
   for hopper, weight in weights {
     weigher.fill(hopper, Load { weight, filled_at: 0s })
     weigher.settle(hopper)
@@ -29,6 +29,24 @@ test "a bag at its label is good, and one a tenth of a gram below is rejected" {
     rejected: Tally { count: 1, weight: 24.9 },
     good_weights: WeightRange { lightest: 25.0, heaviest: 25.0 },
   }
+}
+
+test "a bag at its upper weight is good, and one a tenth of a gram above is rejected" {
+  max_over: Giveaway = each(0.0, 0.5)
+  var weigher = settled([12.5, 12.5 + max_over, 12.5, 12.6 + max_over], max_over: max_over)
+  weigher.load_bag(:left, [0, 1])
+  weigher.load_bag(:right, [2, 3])
+  expect weigher.seal(:left, 1s) == :good
+  expect weigher.seal(:right, 1s) == :overweight
+  expect weigher.books.good == Tally { count: 1, weight: 25.0 + max_over }
+  expect weigher.books.rejected == Tally { count: 1, weight: 25.1 + max_over }
+}
+
+test "any full bag is good with no upper weight, or with the largest one" {
+  largest: Giveaway = Grams.units(Int.max_value())
+  var weigher = settled([9000.0], max_over: each(none, largest))
+  weigher.load_bag(:left, [0])
+  expect weigher.seal(:left, 1s) == :good
 }
 
 test "the books keep the lightest and the heaviest good bag" {
