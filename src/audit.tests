@@ -97,8 +97,7 @@ fn Replay.pass_time(edit self, until: Duration) {
       expect next <= @must_act_by(bagger)
 
       // A bagger that could fill its bag has said that it's holding out.
-      can_fill = @offers().values().sum(chips => chips.tenths) >= @shortfall(bagger)
-      expect not can_fill or @stations[Int(bagger)].first_chance is not none
+      expect @stations[Int(bagger)].first_chance is not none or @best_fit(bagger) is none
     }
 
     @now = next
@@ -124,15 +123,13 @@ fn Replay.is_deciding(self, bagger: Bagger) -> Bool {
 fn Replay.must_act_by(self, bagger: Bagger) -> Duration {
   if @shortfall(bagger) <= 0 { return @now }
   station = @stations[Int(bagger)]
-  loads = @offers().values()
-  giveaway = least_giveaway(loads, @shortfall(bagger)) else return station.deadline
+  giveaway = @best_fit(bagger) else return station.deadline
 
   is_more_coming = @hoppers.any(hopper => hopper.phase is :filling | :settling(_))
   if giveaway <= @setup.patience.good_enough.units or not is_more_coming { return @now }
 
-  var end = min(station.deadline, (station.first_chance else @now) + @setup.patience.limit)
-  for chips in loads { end = min(end, @ages_at(chips)) }
-  end
+  patience_ends = (station.first_chance else @now) + @setup.patience.limit
+  min(station.deadline, min(patience_ends, @ages_at(@oldest_that_fits(bagger))))
 }
 
 fn Replay.is_fresh(self, chips: Chips, time: Duration) -> Bool {
@@ -239,8 +236,36 @@ fn least_giveaway(loads: [Chips], needed: Int) -> Int? {
   least
 }
 
+fn Replay.is_allowed(self, giveaway: Int) -> Bool {
+  giveaway <= (@setup.order.max_over?.units else giveaway)
+}
+
+// Returns the least giveaway of the combinations that fit the bag.
+fn Replay.best_fit(self, bagger: Bagger) -> Int? {
+  giveaway = try least_giveaway(@offers().values(), @shortfall(bagger))
+  if @is_allowed(giveaway) { giveaway } else { none }
+}
+
+// Returns the same, of those that have this hopper's load.
+fn Replay.best_fit_with(self, bagger: Bagger, hopper: Size) -> Int? {
+  offers = @offers()
+  others = offers.filter_map((other, chips) => if other != hopper { chips } else { none })
+  giveaway = try least_giveaway(others, @shortfall(bagger) - offers[hopper].tenths)
+  if @is_allowed(giveaway) { giveaway } else { none }
+}
+
+// Returns the oldest load that's in any combination that fits.
+fn Replay.oldest_that_fits(self, bagger: Bagger) -> Chips {
+  offers = @offers()
+  for hopper in offers.keys().sorted_by(hopper => offers[hopper].filled_at) {
+    if @best_fit_with(bagger, hopper) is not none { return offers[hopper] }
+  }
+
+  panic("nothing fits")
+}
+
 fn Replay.hold_out(edit self, bagger: Bagger, giveaway: Int) {
-  expect least_giveaway(@offers().values(), @shortfall(bagger)) == giveaway
+  expect @best_fit(bagger) == giveaway
   expect @is_deciding(bagger) and @now < @must_act_by(bagger)
   edit station = @stations[Int(bagger)]
   station.first_chance = station.first_chance else @now
@@ -249,7 +274,7 @@ fn Replay.hold_out(edit self, bagger: Bagger, giveaway: Int) {
 fn Replay.choose(edit self, bagger: Bagger, chosen: [Size]) {
   expect @is_deciding(bagger) and @now <= @stations[Int(bagger)].deadline
   expect @must_act_by(bagger) <= @now  // It has no reason left to hold out.
-  @check_is_lightest(chosen, @shortfall(bagger))
+  @check_is_lightest(bagger, chosen)
   @stations[Int(bagger)].first_chance = none
   for hopper in chosen {
     :ready(chips) = @hoppers[hopper].phase else panic("a chosen hopper wasn't settled and free")
@@ -257,22 +282,22 @@ fn Replay.choose(edit self, bagger: Bagger, chosen: [Size]) {
   }
 }
 
-// The choice has to be the lightest on offer, or the lightest with the oldest load if that's aging.
-fn Replay.check_is_lightest(self, chosen: [Size], shortfall: Int) {
+// The choice has to be the lightest that fits, or the lightest with the oldest load that's in any
+// that fit, if that's aging.
+fn Replay.check_is_lightest(self, bagger: Bagger, chosen: [Size]) {
   offers = @offers()
+  shortfall = @shortfall(bagger)
   expect shortfall > 0 and chosen.all(hopper => offers.has(hopper))
   giveaway = chosen.sum(hopper => offers[hopper].tenths) - shortfall
-  oldest = offers.values().min_by(chips => chips.filled_at) else panic("nothing was on offer")
+  oldest = @oldest_that_fits(bagger)
   if @now < @ages_at(oldest) {
-    expect least_giveaway(offers.values(), shortfall) == giveaway
+    expect @best_fit(bagger) == giveaway
     return
   }
 
   // If several were filled at the same time, any of them may count as the oldest.
   expect chosen.any(first => {
-    others = offers.filter_map((hopper, chips) => if hopper != first { chips } else { none })
-    offers[first].filled_at == oldest.filled_at
-      and least_giveaway(others, shortfall - offers[first].tenths) == giveaway
+    offers[first].filled_at == oldest.filled_at and @best_fit_with(bagger, first) == giveaway
   })
 }
 
@@ -282,16 +307,15 @@ fn Replay.seal(edit self, bagger: Bagger, tenths: Int, verdict: Verdict) {
   expect tenths == station.tenths()
   expect verdict == if tenths >= @setup.order.label.units { :good } else { :underweight }
 
-  // The baggers plan ahead, so not even a rejected bag has stale product in it.
+  // The baggers plan ahead, so not even a rejected bag is too heavy, or has stale product in it.
+  expect @is_allowed(tenths - @setup.order.label.units)
   expect station.contents.all(chips => @is_fresh(chips, @now))
   if verdict is :good {
     @good.push(tenths)
   } else {
     // A bag gets all of its time, and a top-up that's there at the deadline itself still counts.
     expect @now >= station.deadline
-    if @now == station.deadline {
-      expect least_giveaway(@offers().values(), @shortfall(bagger)) is none
-    }
+    if @now == station.deadline { expect @best_fit(bagger) is none }
 
     @rejected.push(tenths)
   }

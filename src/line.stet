@@ -222,7 +222,7 @@ fn fill_bag(turn: Turn, bagger: Bagger, setup: Setup) {
   }
 }
 
-// Waits until some hoppers would fill the bag, and then perhaps for better ones. Returns none if
+// Waits until some hoppers would fit the bag, and then perhaps for better ones. Returns none if
 // there are none by the deadline. Nothing is set aside meanwhile, and the answer is only sure to be
 // free until the next wait.
 fn choose_hoppers(turn: Turn, bagger: Bagger, setup: Setup, deadline: Duration) -> List<Size>? {
@@ -243,16 +243,17 @@ fn choose_hoppers(turn: Turn, bagger: Bagger, setup: Setup, deadline: Duration) 
     passed_over = choice.giveaway
 
     // Nobody nudges this task when a load begins to age, so it has to wake for that itself.
-    patience_ends = min(since + setup.patience.limit, first_aging_time(setup.order))
+    patience_ends = min(since + setup.patience.limit, next_aging_time(setup.order))
     turn.wait(min(patience_ends, deadline))
   }
 
-  // At the deadline itself, anything that fills the bag will do.
+  // At the deadline itself, anything that fits the bag will do.
   if Timeline.now() == deadline { best_choice(bagger, setup.order)?.hoppers } else { none }
 }
 
 fn best_choice(bagger: Bagger, order: Order) -> Choice? {
-  policy.choose(usable_offers(), Machine.shortfall(bagger), Timeline.now() - time_to_age(order))
+  aging_since = Timeline.now() - time_to_age(order)
+  policy.choose(usable_offers(), Machine.shortfall(bagger), aging_since, order.max_over)
 }
 
 fn usable_offers() -> List<Offer> {
@@ -262,8 +263,16 @@ fn usable_offers() -> List<Offer> {
 // A load is aging once it would be halfway to the limit when its bag is sealed.
 fn time_to_age(order: Order) -> Duration { order.max_wait / 2 - hardware.gate_time }
 
-fn first_aging_time(order: Order) -> Duration {
-  usable_offers().map(offer => offer.load.filled_at + time_to_age(order)).min() else no_deadline
+// This leaves out loads that are aging already, which a bagger passes over if they fit nothing.
+fn next_aging_time(order: Order) -> Duration {
+  now = Timeline.now()
+  var next = no_deadline
+  for offer in usable_offers() {
+    ages_at = offer.load.filled_at + time_to_age(order)
+    if ages_at > now { next = min(next, ages_at) }
+  }
+
+  next
 }
 
 // Has the hoppers open their gates, all at once, and waits to hear from each of them.

@@ -1,5 +1,6 @@
 import sim
 import ./audit { Recorder }
+import ./grams { Giveaway }
 
 with Events = Recorder {}
 
@@ -185,6 +186,54 @@ test "a troubled line keeps the rules" (
 ) {
   _ = audited(Setup {
     order: Order { ..usual.order, bags, max_wait: Duration.from_ms(max_wait) },
+    hoppers,
+    patience: Patience { ..usual.patience, limit: Duration.from_ms(patience) },
+    stuck_chance,
+    seed,
+  })
+}
+
+fn with_max_over(setup: Setup, max_over: Giveaway) -> Setup {
+  Setup { ..setup, order: Order { ..setup.order, max_over } }
+}
+
+test "no bag is over its upper weight, whatever is good enough" {
+  patience = Patience { ..usual.patience, good_enough: each(0.0, 20.0) }
+  setup = Setup { ..usual, hoppers: 10, patience, stuck_chance: 5 }
+  expect (audited(setup).books.good_weights?.heaviest else 0) > 50.5
+
+  outcome = audited(with_max_over(setup, 0.5))
+  expect outcome.ending == :complete and outcome.books.good_weights?.heaviest == 50.5
+}
+
+test "an upper weight that no combination reaches changes nothing" {
+  setup = Setup { ..with_max_wait(4s), hoppers: 10, stuck_chance: 10 }
+  unlimited = audited(setup)
+  log = copy Events.log
+  expect audited(with_max_over(setup, each(17.0, Grams.units(Int.max_value())))) == unlimited
+  expect Events.log == log
+}
+
+test "a bagger goes on holding out beside an aging load that fits nothing" {
+  patience = Patience { limit: 2s, good_enough: 0.0 }
+  setup = Setup { ..with_max_wait(3s), hoppers: 10, patience, stuck_chance: 5, seed: each(1..6) }
+  expect audited(with_max_over(setup, 0.4)).ending == :complete
+}
+
+type OverTenths = Int where 0 <= it <= 30
+
+test "a line with an upper weight keeps the rules" (
+  bags: FewBags,
+  hoppers: HopperCount,
+  max_over: OverTenths,
+  max_wait: Millis,
+  patience: Millis,
+  stuck_chance: Percent,
+  seed: Int,
+) {
+  order = Order { ..usual.order, bags, max_wait: Duration.from_ms(max_wait) }
+  _ = audited(Setup {
+    order: Order { ..order, max_over: Grams.units(max_over) },
     hoppers,
     patience: Patience { ..usual.patience, limit: Duration.from_ms(patience) },
     stuck_chance,

@@ -2,34 +2,32 @@
 part proofs/policy
 
 import ./combination
-import ./grams { Grams }
+import ./grams { Giveaway, Grams }
 import ./weigher { Offer, has_no_repeats }
 
 pub data Choice { hoppers: List<Size>, giveaway: Grams, has_aging_load: Bool = false }
 
-// Returns the offers that make up `shortfall` with the least giveaway, and favors older ones in a
-// tie. But if the oldest was filled by `aging_since`, it's always among them, since that usually
-// costs a few tenths of a gram, and discarding it would cost the whole load.
-pub fn choose(offers: [Offer], shortfall: Grams, aging_since: Duration) -> Choice? {
-  claim if result is some(choice) { makes_up(choice, offers, shortfall.units) }
-
-  // If any load is aging, one of the oldest is used, and no choice with that one is lighter.
+// Returns the offers that make up `shortfall` with the least giveaway, which is at most `max_over`,
+// and favors older ones in a tie. But if any that were filled by `aging_since` can be used, the
+// oldest of those is always among them, since that usually costs a few tenths of a gram, and
+// discarding it would cost the whole load.
+pub fn choose(
+  offers: [Offer],
+  shortfall: Grams,
+  aging_since: Duration,
+  max_over: Giveaway? = none,
+) -> Choice? {
   claim if result is some(choice) {
-    choice.has_aging_load == offers.any(offer => offer.load.filled_at <= aging_since)
-      and if choice.has_aging_load {
-        any offer in offers {
-          is_oldest(offer, offers)
-            and choice.hoppers.has(offer.hopper)
-            and every rival: List<Size> {
-              if rival.has(offer.hopper) { beats(result, rival, offers, shortfall.units) }
-            }
-        }
-      }
+    makes_up(choice, offers, shortfall.units) and is_allowed(choice.giveaway.units, max_over)
   }
 
-  // If any hoppers would do as well, there's a choice, and it's no heavier than they are.
+  // If any hoppers would fit, there's a choice.
   claim every rival: List<Size> {
-    if uses_aging(rival, offers, aging_since) { beats(result, rival, offers, shortfall.units) }
+    if fits(rival, offers, shortfall.units, max_over) { result is not none }
+  }
+
+  claim if result is some(choice) {
+    is_best(choice, offers, shortfall.units, aging_since, max_over)
   }
 
   newest_first = offers.sorted_by(offer => -offer.load.filled_at)
@@ -38,23 +36,34 @@ pub fn choose(offers: [Offer], shortfall: Grams, aging_since: Duration) -> Choic
   }
 
   prove if has_no_repeats(offers) { has_no_repeats(newest_first) }
+  choose_in_order(newest_first, shortfall, aging_since, max_over)
+}
+
+fn choose_in_order(
+  newest_first: [Offer],
+  shortfall: Grams,
+  aging_since: Duration,
+  max_over: Giveaway?,
+) -> Choice? {
   if newest_first.last() is some(oldest) and oldest.load.filled_at <= aging_since {
     others = newest_first[..newest_first.size - 1]
-    prove is_oldest(oldest, offers) and offers.has(oldest)
-    prove every hoppers: List<Size> {
-      weight_of(newest_first, hoppers)
-        == weight_of(others, hoppers)
-          + if hoppers.has(oldest.hopper) { oldest.load.weight.units } else { 0 }
+    rest = try least_giveaway(others, shortfall - oldest.load.weight)
+
+    // If the lightest combination with this load is too heavy, they all are, so it's left out.
+    if rest.is_too_heavy(max_over) {
+      return choose_in_order(others, shortfall, aging_since, max_over)
     }
 
-    rest = try least_giveaway(others, shortfall - oldest.load.weight)
-    spec picked = rest.hoppers
     hoppers = (rest.hoppers + [oldest.hopper]).sorted()
-    proof same_weight(others, hoppers, picked)
     return Choice { hoppers, giveaway: rest.giveaway, has_aging_load: true }
   }
 
-  least_giveaway(newest_first, shortfall)
+  lightest = try least_giveaway(newest_first, shortfall)
+  if lightest.is_too_heavy(max_over) { none } else { lightest }
+}
+
+fn Choice.is_too_heavy(self, max_over: Giveaway?) -> Bool {
+  max_over is some(most) and @giveaway > most
 }
 
 fn least_giveaway(offers: [Offer], needed: Grams) -> Choice? {
@@ -103,15 +112,48 @@ spec fn beats(choice: Choice?, rival: [Size], offers: [Offer], needed: Int) -> B
   }
 }
 
-spec fn is_oldest(offer: Offer, offers: [Offer]) -> Bool {
-  every other in offers { offer.load.filled_at <= other.load.filled_at }
+spec fn is_allowed(giveaway: Int, max_over: Giveaway?) -> Bool {
+  if max_over is some(most) { giveaway <= most.units }
 }
 
-spec fn uses_aging(hoppers: [Size], offers: [Offer], aging_since: Duration) -> Bool {
-  every offer in offers {
-    if is_oldest(offer, offers) and offer.load.filled_at <= aging_since {
-      hoppers.has(offer.hopper)
+spec fn fits(hoppers: [Size], offers: [Offer], needed: Int, max_over: Giveaway?) -> Bool {
+  needed <= weight_of(offers, hoppers) <= Int.max_value()
+    and is_allowed(weight_of(offers, hoppers) - needed, max_over)
+}
+
+// There's an upper weight, and this load is in no combination that fits.
+spec fn is_ruled_out(offer: Offer, offers: [Offer], needed: Int, max_over: Giveaway?) -> Bool {
+  max_over is not none and every rival: List<Size> {
+    if rival.has(offer.hopper) { not fits(rival, offers, needed, max_over) }
+  }
+}
+
+// The choice is the lightest with the oldest aging load that isn't ruled out. If there's no such
+// load, it's the lightest of all.
+spec fn is_best(
+  choice: Choice,
+  offers: [Offer],
+  needed: Int,
+  aging_since: Duration,
+  max_over: Giveaway?,
+) -> Bool {
+  if choice.has_aging_load {
+    any used in offers {
+      used.load.filled_at <= aging_since
+        and choice.hoppers.has(used.hopper)
+        and (every offer in offers {
+          if offer.load.filled_at < used.load.filled_at {
+            is_ruled_out(offer, offers, needed, max_over)
+          }
+        })
+        and every rival: List<Size> {
+          if rival.has(used.hopper) { beats(choice, rival, offers, needed) }
+        }
     }
+  } else {
+    (every offer in offers {
+      if offer.load.filled_at <= aging_since { is_ruled_out(offer, offers, needed, max_over) }
+    }) and every rival: List<Size> { beats(choice, rival, offers, needed) }
   }
 }
 

@@ -28,6 +28,31 @@ test "there's no choice if all of the offers fall short" {
   expect choose([], 0.1, aging_since: 0s) is none
 }
 
+test "a choice may reach the upper weight, and not pass it" {
+  expect choose(three_offers(), 24.5, aging_since: 0s, max_over: 0.5)
+    == Choice { hoppers: [2, 7], giveaway: 0.5 }
+  expect choose(three_offers(), 24.5, aging_since: each(0s, 1s, 5s), max_over: 0.4) is none
+}
+
+test "an aging load that fits nothing gives way to the next oldest" {
+  offers = three_offers() + [offer(9, 12.9, 6s)]
+  expect choose(offers, 24.9, aging_since: 4s, max_over: 0.6)
+    == Choice { hoppers: [2, 4], giveaway: 0.6, has_aging_load: true }
+  expect choose(offers, 24.9, aging_since: 4s, max_over: 0.5)
+    == Choice { hoppers: [2, 7], giveaway: 0.1, has_aging_load: true }
+}
+
+test "if no aging load fits, the choice is as though none were aging" {
+  expect choose(three_offers(), 24.8, aging_since: 1s, max_over: 0.5)
+    == Choice { hoppers: [2, 7], giveaway: 0.2 }
+}
+
+test "of equally old aging loads, the last one that fits is used" {
+  offers = [offer(0, 12.0, 1s), offer(1, 12.3, 1s), offer(2, 12.6, 1s)]
+  expect choose(offers, 12.0, aging_since: 1s, max_over: each(none, 0.6))?.hoppers == [2]
+  expect choose(offers, 12.0, aging_since: 1s, max_over: 0.5)?.hoppers == [1]
+}
+
 test "a bagger holds out only while that may pay" {
   patience = Patience { limit: 400ms, good_enough: 0.1 }
   poor = Choice { hoppers: [0], giveaway: 0.2 }
