@@ -57,6 +57,7 @@ type Replay {
   good: List<Int> = [],
   rejected: List<Int> = [],
   stale: List<Int> = [],
+  dumped: List<Int> = [],
   stuck_gates: Int = 0,
 }
 
@@ -92,6 +93,7 @@ fn Replay.pass_time(edit self, until: Duration) {
   while @now < until {
     next = @stations.map(station => station.formed_at).filter(time => @now < time < until).min()
       else until
+    expect not @must_dump()
     for bagger in Bagger.all {
       if not @is_deciding(bagger) { continue }
       expect next <= @must_act_by(bagger)
@@ -130,6 +132,23 @@ fn Replay.must_act_by(self, bagger: Bagger) -> Duration {
 
   patience_ends = (station.first_chance else @now) + @setup.patience.limit
   min(station.deadline, min(patience_ends, @ages_at(@oldest_that_fits(bagger))))
+}
+
+fn Replay.must_dump(self) -> Bool {
+  not @hoppers.any(hopper => hopper.phase is :filling | :settling(_) | :opening(_, _))
+    and @stations.all(station => station.contents.is_empty())
+    and @offers().values().sum(chips => chips.tenths) >= @setup.order.label.units
+    and Bagger.all.any(bagger => @stations[Int(bagger)].is_open and @best_fit(bagger) is none)
+}
+
+fn Replay.dump(edit self, hopper: Size, tenths: Int) {
+  expect @must_dump()
+  offers = @offers()
+  dumped = offers.get(hopper) else panic("a dumped load wasn't on offer")
+  expect tenths == dumped.tenths
+  expect offers.all((other, chips) => (dumped.filled_at, hopper) <= (chips.filled_at, other))
+  @enter(hopper, :filling, least: 0s)
+  @dumped.push(tenths)
 }
 
 fn Replay.is_fresh(self, chips: Chips, time: Duration) -> Bool {
@@ -185,6 +204,7 @@ fn Replay.follow(edit self, event: Event) {
       @enter(hopper, :filling, least: 0s)
       @stale.push(chips.tenths)
     }
+    :dumped(hopper, weight) => @dump(hopper, weight.units)
     :sealed(bagger, weight, verdict) => @seal(bagger, weight.units, verdict)
   }
 }
@@ -342,6 +362,7 @@ fn Replay.check_outcome(self, outcome: Outcome) {
   books = outcome.books
   expect books.stuck_gates == @stuck_gates
   expect tenths_of(books.stale) == total(stale)
+  expect tenths_of(books.dumped) == total(@dumped)
   expect tenths_of(books.left_over) == total(left_over)
   expect tenths_of(books.fed) == total(@fed)
   expect tenths_of(books.good) == total(@good)

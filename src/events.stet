@@ -12,6 +12,7 @@ pub type Event =
   | stuck(hopper: Size)
   | freed(hopper: Size)
   | discarded(hopper: Size, weight: Grams)
+  | dumped(hopper: Size, weight: Grams)
   | sealed(bagger: Bagger, weight: Grams, verdict: Verdict)
 
 pub port Events {

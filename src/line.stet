@@ -19,6 +19,7 @@ shared port Machine = Weigher {
   unjam,
   seal,
   discard_if_stale,
+  dump,
   drain,
   hopper,
   offers,
@@ -27,6 +28,7 @@ shared port Machine = Weigher {
   fresh_until,
   is_expecting,
   is_more_coming,
+  is_at_rest,
   is_complete,
   read_books,
 }
@@ -74,6 +76,7 @@ pub fn run(setup: Setup) -> Outcome {
   claim never uses Machine.fill except [run_hopper]
   claim never uses Machine.unjam except [run_hopper]
   claim never uses Machine.discard_if_stale except [run_hopper]
+  claim never uses Machine.dump except [dump_if_blocked]
   claim never uses Machine.seal except [run_bagger]
   claim never uses Machine.drain except [finish]
 
@@ -229,6 +232,7 @@ fn choose_hoppers(turn: Turn, bagger: Bagger, setup: Setup, deadline: Duration) 
   var first_chance: Duration? = none, passed_over: Grams? = none
   while Timeline.now() < deadline {
     choice = best_choice(bagger, setup.order) else {
+      dump_if_blocked(setup.order)
       turn.wait(deadline)
       continue
     }
@@ -249,6 +253,24 @@ fn choose_hoppers(turn: Turn, bagger: Bagger, setup: Setup, deadline: Duration) 
 
   // At the deadline itself, anything that fits the bag will do.
   if Timeline.now() == deadline { best_choice(bagger, setup.order)?.hoppers } else { none }
+}
+
+// Full hoppers with nothing that fits would stand until they went stale, so a bagger that has no
+// choice calls this to have one of them refilled.
+fn dump_if_blocked(order: Order) {
+  claim if order.max_over is none { Machine.dump never called }
+  claim Machine.dump.calls.size <= 1
+  claim before Machine.dump(hopper) {
+    last Machine.is_at_rest returned true
+      and last policy.load_to_dump returned some(offer)
+      and hopper == offer.hopper
+  }
+
+  if order.max_over is none or not Machine.is_at_rest() { return }
+  offer = policy.load_to_dump(usable_offers(), order.label) else return
+  if not Machine.dump(offer.hopper) { panic("a hopper that was just offered isn't free") }
+  nudge_hopper(offer.hopper)
+  record(:dumped(offer.hopper, offer.load.weight))
 }
 
 fn best_choice(bagger: Bagger, order: Order) -> Choice? {

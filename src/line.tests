@@ -39,6 +39,13 @@ test "a seed gives the same run however the tasks are scheduled" {
   expect run(Setup { ..for_bags(3), seed: 2 }) != expected
 }
 
+test "two baggers with nothing that fits dump the same loads however they're scheduled" {
+  setup = with_max_over(Setup { ..for_bags(2), hoppers: 8 }, 0.0)
+  expected = audited(setup)
+  expect expected.books.dumped.count > 0
+  expect simulate(only: [], () => run(setup)) == expected
+}
+
 fn with_max_wait(max_wait: Duration) -> Setup {
   Setup { ..usual, order: Order { ..usual.order, max_wait } }
 }
@@ -218,6 +225,25 @@ test "a bagger goes on holding out beside an aging load that fits nothing" {
   patience = Patience { limit: 2s, good_enough: 0.0 }
   setup = Setup { ..with_max_wait(3s), hoppers: 10, patience, stuck_chance: 5, seed: each(1..6) }
   expect audited(with_max_over(setup, 0.4)).ending == :complete
+}
+
+test "loads are dumped when nothing fits, with or without stuck gates" {
+  setup = Setup { ..usual, hoppers: 8, stuck_chance: each(0, 10), seed: each(1..6) }
+  outcome = audited(with_max_over(setup, each(0.0, 0.3)))
+  expect outcome.ending == :complete and outcome.books.dumped.count > 0
+}
+
+test "a line that only dumps gives up" {
+  order = Order { ..usual.order, label: 100_000.0, max_over: 0.0 }
+  outcome = audited(Setup { ..usual, order, hoppers: 8 })
+  expect outcome.ending == :stalled and outcome.elapsed == 10m
+  expect outcome.books.good.count == 0 and outcome.books.dumped.count > 0
+}
+
+test "the books balance wherever a line that dumps is interrupted" {
+  setup = with_max_over(Setup { ..usual, hoppers: 8, stuck_chance: 10, speed: 1 }, 0.0)
+  outcome = tasks.limit_waits(10s + 130ms * each(0..30), () => audited(setup))
+  expect outcome.ending == :interrupted and outcome.books.dumped.count > 0
 }
 
 type OverTenths = Int where 0 <= it <= 30

@@ -157,6 +157,25 @@ spec fn is_best(
   }
 }
 
+// Returns the load to give up when nothing fits an empty bag, or none if the offers are just too
+// few.
+pub fn load_to_dump(offers: [Offer], label: Grams) -> Offer? {
+  claim if label > 0 {
+    (result is not none) == (offers.sum(offer => offer.load.weight.units) >= label.units)
+  }
+
+  // It's the oldest, and from the lowest-numbered hopper in a tie.
+  claim if result is some(dumped) {
+    offers.has(dumped) and every offer in offers {
+      dumped.load.filled_at < offer.load.filled_at
+        or (dumped.load.filled_at == offer.load.filled_at and dumped.hopper <= offer.hopper)
+    }
+  }
+
+  if offers.sum(offer => Grams(offer.load.weight)) < label { return none }
+  offers.min_by(offer => (offer.load.filled_at, offer.hopper))
+}
+
 pub data Patience {
   limit: Duration,     // This is counted from when the bag first had a choice.
   good_enough: Grams,  // A choice that gives away no more than this is taken at once.

@@ -11,13 +11,14 @@ type Seconds = Decimal(3)
 
 pub fn summary(order: Order, outcome: Outcome) -> Text {
   books = outcome.books
-  rows: List<List<Text>> = [
+  var rows: List<List<Text>> = [
     tally_row("Good bags", books.good),
     tally_row("Rejected bags", books.rejected),
     tally_row("Stale loads discarded", books.stale),
-    tally_row("Fresh loads left over", books.left_over),
-    tally_row("Loads fed", books.fed),
   ]
+  if order.max_over is not none { rows.push(tally_row("Loads dumped", books.dumped)) }
+  rows.push(tally_row("Fresh loads left over", books.left_over))
+  rows.push(tally_row("Loads fed", books.fed))
 
   lines = unicode.format_table(rows, [:left, :right, :right])
   """
@@ -54,7 +55,7 @@ fn giveaway_line(order: Order, good: Tally) -> Text {
 }
 
 fn loss_line(books: Books) -> Text {
-  lost = books.rejected.weight + books.stale.weight
+  lost = books.rejected.weight + books.stale.weight + books.dumped.weight
   "Lost: {in_grams(lost)} ({percentage(lost, books.fed.weight)}% of all fed)"
 }
 
@@ -88,6 +89,7 @@ pub fn trace_line(time: Duration, event: Event) -> Text {
     :stuck(hopper) => "hopper {number(hopper)} has a stuck gate"
     :freed(hopper) => "hopper {number(hopper)} has its gate freed"
     :discarded(hopper, weight) => "hopper {number(hopper)} discards {in_grams(weight)} as stale"
+    :dumped(hopper, weight) => "hopper {number(hopper)} dumps {in_grams(weight)}"
     :sealed(bagger, weight, verdict) => {
       fate = if verdict is :good { "good" } else { "rejected as {verdict.name}" }
       "{bagger.name} bagger seals {in_grams(weight)}: {fate}"

@@ -29,6 +29,19 @@ test "a complete order" {
     """
 }
 
+test "dumped loads have a row after the stale ones, and are lost" {
+  books = Books {
+    fed: Tally { count: 4, weight: 50.0 },
+    stale: Tally { count: 1, weight: 10.0 },
+    dumped: Tally { count: 2, weight: 25.0 },
+    left_over: Tally { count: 1, weight: 15.0 },
+  }
+
+  text = summary(Order { ..order, max_over: 0.0 }, Outcome { ending: :stalled, books, elapsed: 9s })
+  expect text.contains("Stale loads discarded  1  10.0 g\nLoads dumped           2  25.0 g\n")
+  expect text.contains("Lost: 35.0 g (70.00% of all fed)\n")
+}
+
 test "a line that's stopped before anything happens" {
   text = summary(order, Outcome { ending: :interrupted, books: Books {}, elapsed: 0s })
   expect text.lines().last_items(3)
@@ -59,6 +72,7 @@ test trace_line {
   1s, :stuck(0)                   => "   1.000 s  hopper 1 has a stuck gate"
   1s, :freed(0)                   => "   1.000 s  hopper 1 has its gate freed"
   1s, :discarded(0, 12.5)         => "   1.000 s  hopper 1 discards 12.5 g as stale"
+  1s, :dumped(5, 15.6)            => "   1.000 s  hopper 6 dumps 15.6 g"
   1s, :sealed(:left, 50.1, :good) => "   1.000 s  left bagger seals 50.1 g: good"
 }
 

@@ -57,6 +57,7 @@ pub data Books {
   good: Tally = Tally {},
   rejected: Tally = Tally {},
   stale: Tally = Tally {},      // These loads were discarded, and aren't in any sealed bag.
+  dumped: Tally = Tally {},     // These loads made way for others, since nothing fit.
   left_over: Tally = Tally {},  // These loads were still fresh when the line stopped.
   stuck_gates: Size = 0,
   good_weights: WeightRange? = none,
@@ -107,6 +108,7 @@ pub type Weigher {
   // The rest of the books only change in the steps that say by how much.
   claim every method except [fill] { @books.fed == old @books.fed }
   claim every method except [discard_if_stale, drain] { @books.stale == old @books.stale }
+  claim every method except [dump] { @books.dumped == old @books.dumped }
   claim every method except [drain] { @books.left_over == old @books.left_over }
 
   // Only `settle` marks a hopper as settled, and only `promise` sets one aside.
@@ -131,6 +133,7 @@ spec fn accounted_for(books: Books) -> Int {
   books.good.weight.units
     + books.rejected.weight.units
     + books.stale.weight.units
+    + books.dumped.weight.units
     + books.left_over.weight.units
 }
 
@@ -328,6 +331,23 @@ pub fn Weigher.discard_if_stale(edit self, hopper: Size, now: Duration) -> Bool 
   true
 }
 
+// Empties a hopper to make way for another load. Returns false if it isn't settled and free.
+pub fn Weigher.dump(edit self, hopper: Size) -> Bool {
+  claim if old @hoppers[hopper] is :ready(held) {
+    result
+      and @hoppers[hopper] is :empty
+      and others_are_unchanged(old @hoppers, @hoppers, hopper)
+      and is_one_more(old @books.dumped, @books.dumped, held.weight.units)
+  } else {
+    not result and self == old self
+  }
+
+  :ready(load) = @hoppers[hopper] else return false
+  @books.dumped.add(load.weight)
+  @hoppers[hopper] = :empty
+  true
+}
+
 // Clears out the hoppers and the open bags when the line has stopped.
 pub fn Weigher.drain(edit self, now: Duration) {
   // The books then account for all that was fed.
@@ -445,6 +465,18 @@ pub fn Weigher.offers(self, sealed_by: Duration) -> List<Offer> {
 // Returns whether any hopper is on its way to being offered.
 pub fn Weigher.is_more_coming(self) -> Bool {
   @hoppers.any(hopper => hopper is :empty | :settling(_))
+}
+
+// Returns whether no hopper is filling, settling or promised, and neither bag holds any product.
+pub fn Weigher.is_at_rest(self) -> Bool {
+  claim result
+    == ((every hopper in @hoppers { hopper is :ready(_) | :stuck(_) })
+      and loads_in(@bags[0]).size == 0
+      and loads_in(@bags[1]).size == 0)
+
+  not @is_more_coming()
+    and not @hoppers.any(hopper => hopper is :promised(_, _))
+    and not @bags.any(bag => bag is some(open) and not open.loads.is_empty())
 }
 
 pub fn Weigher.read_books(self) -> Books { @books }

@@ -124,3 +124,39 @@ test "a stuck hopper keeps its load, and settles again before it's used" {
   expect weigher.offers(10s) == [Offer { hopper: 0, load: Load { weight: 9.0, filled_at: 0s } }]
   expect weigher.offers(10s + 1us).is_empty()
 }
+
+test "only a settled, free load is dumped, and it's counted once" {
+  var weigher = settled([9.0])
+  expect weigher.open_bag(:left) and weigher.promise(0, :left)
+  expect not weigher.dump(0)
+  weigher.jam(0)
+  expect not weigher.dump(0)
+  weigher.unjam(0)
+  expect not weigher.dump(0)
+  weigher.settle(0)
+  expect weigher.dump(0)
+  expect not weigher.dump(0)
+
+  weigher.drain(1s)
+  once = Tally { count: 1, weight: 9.0 }
+  expect weigher.books == Books { fed: once, dumped: once, stuck_gates: 1 }
+}
+
+test "the machine is at rest with a stuck gate, but not while product is on its way" {
+  var weigher = settled([9.0, 9.0])
+  expect weigher.open_bag(:right) and weigher.is_at_rest()
+  expect weigher.promise(0, :right) and not weigher.is_at_rest()
+  weigher.jam(0)
+  expect weigher.is_at_rest()
+
+  expect weigher.promise(1, :right)
+  weigher.release(1)
+  weigher.fill(1, Load { weight: 9.0, filled_at: 1s })
+  weigher.settle(1)
+  expect not weigher.is_at_rest()
+  expect weigher.seal(:right, 2s) == :underweight and weigher.is_at_rest()
+
+  expect weigher.dump(1) and not weigher.is_at_rest()
+  weigher.fill(1, Load { weight: 9.0, filled_at: 2s })
+  expect not weigher.is_at_rest()
+}
