@@ -14,6 +14,7 @@ import ./weigher { BagCount, Order }
 data Options {
   bags: BagCount = 200,         // how many good bags to make
   label: Label = 50.0,          // the weight on each bag's label
+  max_over: Giveaway?,          // the most that a bag may weigh above its label
   hoppers: HopperCount = 16,    // how many hoppers there are
   max_wait: MaxWait = 20s,      // how long product may wait before it's stale
   patience: Delay = 400ms,      // how long a bagger may wait for a better combination
@@ -26,7 +27,7 @@ data Options {
 
 Options is cli.Cli {
   label as "--label GRAMS", good_enough as "--good-enough GRAMS"
-  stuck as "--stuck PERCENT"
+  max_over as "--max-over GRAMS", stuck as "--stuck PERCENT"
 }
 
 type Label = Grams where 0.1 <= it <= 100_000
@@ -34,13 +35,14 @@ type MaxWait = Duration where it > 0s, "must be above 0"
 type Delay = Duration where it >= 0s, "can't be negative"
 
 fn Options.setup(self) -> Setup {
-  // The rules are applied to just the order and the limit that the user gave.
+  // The rules are applied to just the order and the limits that the user gave.
   claim result.order.bags == @bags
     and result.order.label == @label
     and result.order.max_wait == @max_wait
+    and result.order.max_over == @max_over
 
   Setup {
-    order: Order { bags: @bags, label: @label, max_wait: @max_wait },
+    order: Order { bags: @bags, label: @label, max_wait: @max_wait, max_over: @max_over },
     hoppers: @hoppers,
     patience: Patience { limit: @patience, good_enough: @good_enough },
     stuck_chance: @stuck,

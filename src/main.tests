@@ -66,6 +66,9 @@ test "an option that's out of range is refused by name" with scenarios {
     ("--speed", "0"),
     ("--patience", "-1s"),
     ("--good-enough", "-0.1"),
+    ("--max-over", "-0.1"),
+    ("--max-over", "0.25"),
+    ("--max-over", "1g"),
   )
 
   with_tool(() => {
@@ -128,5 +131,254 @@ test "a reader that leaves the trace ends the line quietly" with scenarios {
     expect process.wait_for_exit(2s) is none
     process.close_output()
     expect process.wait_for_exit(2s) == 141 and process.stderr() == ""
+  })
+}
+
+test "the usual order's report has no row for dumped loads" with scenarios {
+  with_tool(() => {
+    ran = run_command("")
+    expect ran.exit_code == 0 and ran.stderr == ""
+    expect ran.stdout == """
+      Order complete: 200 of 200 bags of 50.0 g in 125.596 s
+
+      Good bags              200  10,038.8 g
+      Rejected bags            0       0.0 g
+      Stale loads discarded    0       0.0 g
+      Fresh loads left over   10     128.2 g
+      Loads fed              811  10,167.0 g
+
+      Stuck gates: 3
+      Given away: 38.8 g (0.39% over the labels)
+      Lost: 0.0 g (0.00% of all fed)
+      Bag weights: 50.0 g to 58.1 g
+      Good bags a minute: 95.5
+
+      """
+  })
+}
+
+test "an upper weight adds that row, even if nothing is dumped" with scenarios {
+  with_tool(() => {
+    ran = run_command("--max-over 20")
+    expect ran.exit_code == 0 and ran.stderr == ""
+    expect ran.stdout == """
+      Order complete: 200 of 200 bags of 50.0 g in 125.596 s
+
+      Good bags              200  10,038.8 g
+      Rejected bags            0       0.0 g
+      Stale loads discarded    0       0.0 g
+      Loads dumped             0       0.0 g
+      Fresh loads left over   10     128.2 g
+      Loads fed              811  10,167.0 g
+
+      Stuck gates: 3
+      Given away: 38.8 g (0.39% over the labels)
+      Lost: 0.0 g (0.00% of all fed)
+      Bag weights: 50.0 g to 58.1 g
+      Good bags a minute: 95.5
+
+      """
+  })
+}
+
+test "a load is dumped when nothing fits, and its hopper refills" with scenarios {
+  with_tool(() => {
+    ran = run_command("--bags 1 --hoppers 8 --max-over 0.5 --stuck 0 --seed 620 --trace")
+    expect ran.exit_code == 0 and ran.stderr == ""
+    expect ran.stdout == """
+         0.322 s  hopper 6 is filled with 15.6 g
+         0.326 s  hopper 4 is filled with 16.6 g
+         0.344 s  hopper 7 is filled with 15.7 g
+         0.397 s  hopper 3 is filled with 17.0 g
+         0.511 s  hopper 8 is filled with 14.7 g
+         0.523 s  hopper 5 is filled with 14.9 g
+         0.583 s  hopper 1 is filled with 15.5 g
+         0.588 s  hopper 2 is filled with 15.9 g
+         0.628 s  hopper 6 has settled
+         0.685 s  hopper 4 has settled
+         0.714 s  hopper 3 has settled
+         0.829 s  hopper 5 has settled
+         0.841 s  hopper 1 has settled
+         0.879 s  hopper 8 has settled
+         0.962 s  hopper 2 has settled
+         1.205 s  hopper 7 has settled
+         1.205 s  hopper 6 dumps 15.6 g
+         1.592 s  hopper 6 is filled with 16.9 g
+         2.217 s  hopper 6 has settled
+         2.217 s  left bagger takes 3 + 4 + 6
+         2.401 s  hopper 6 drops its load
+         2.403 s  hopper 4 drops its load
+         2.405 s  hopper 3 drops its load
+         2.405 s  left bagger seals 50.5 g: good
+      Order complete: 1 of 1 bag of 50.0 g in 2.405 s
+
+      Good bags              1   50.5 g
+      Rejected bags          0    0.0 g
+      Stale loads discarded  0    0.0 g
+      Loads dumped           1   15.6 g
+      Fresh loads left over  5   76.7 g
+      Loads fed              9  142.8 g
+
+      Stuck gates: 0
+      Given away: 0.5 g (1.00% over the labels)
+      Lost: 15.6 g (10.92% of all fed)
+      Bag weights: 50.5 g to 50.5 g
+      Good bags a minute: 24.9
+
+      """
+  })
+}
+
+test "a short bag with no top-up that fits is rejected" with scenarios {
+  with_tool(() => {
+    ran = run_command("--bags 1 --hoppers 8 --max-over 1 --stuck 10 --seed 13 --trace")
+    expect ran.exit_code == 0 and ran.stderr == ""
+    expect ran.stdout == """
+         0.365 s  hopper 8 is filled with 11.3 g
+         0.372 s  hopper 1 is filled with 15.1 g
+         0.387 s  hopper 4 is filled with 12.9 g
+         0.435 s  hopper 6 is filled with 12.6 g
+         0.462 s  hopper 3 is filled with 10.3 g
+         0.504 s  hopper 2 is filled with 13.3 g
+         0.504 s  hopper 7 is filled with 10.3 g
+         0.530 s  hopper 5 is filled with 16.2 g
+         0.795 s  hopper 2 has settled
+         0.880 s  hopper 4 has settled
+         1.021 s  hopper 5 has settled
+         1.058 s  hopper 7 has settled
+         1.065 s  hopper 3 has settled
+         1.065 s  left bagger takes 2 + 3 + 5 + 7
+         1.085 s  hopper 6 has settled
+         1.125 s  hopper 8 has settled
+         1.209 s  hopper 7 drops its load
+         1.231 s  hopper 5 drops its load
+         1.240 s  hopper 3 drops its load
+         1.248 s  hopper 1 has settled
+         1.465 s  hopper 2 has a stuck gate
+         1.514 s  hopper 7 is filled with 8.3 g
+         1.761 s  hopper 3 is filled with 12.2 g
+         1.775 s  hopper 5 is filled with 14.7 g
+         2.138 s  hopper 7 has settled
+         2.156 s  hopper 3 has settled
+         2.344 s  hopper 5 has settled
+         2.465 s  left bagger seals 36.8 g: rejected as underweight
+         2.465 s  right bagger takes 1 + 3 + 5 + 7
+         2.627 s  hopper 5 drops its load
+         2.629 s  hopper 7 drops its load
+         2.634 s  hopper 3 drops its load
+         2.637 s  hopper 1 drops its load
+         2.637 s  right bagger seals 50.3 g: good
+      Order complete: 1 of 1 bag of 50.0 g in 2.637 s
+
+      Good bags               1   50.3 g
+      Rejected bags           1   36.8 g
+      Stale loads discarded   0    0.0 g
+      Loads dumped            0    0.0 g
+      Fresh loads left over   4   50.1 g
+      Loads fed              11  137.2 g
+
+      Stuck gates: 1
+      Given away: 0.3 g (0.60% over the labels)
+      Lost: 36.8 g (26.82% of all fed)
+      Bag weights: 50.3 g to 50.3 g
+      Good bags a minute: 22.8
+
+      """
+  })
+}
+
+test "an aging load that fits nothing is passed over" with scenarios {
+  with_tool(() => {
+    ran = run_command(
+      "--bags 1 --hoppers 8 --max-over 1 --stuck 0 --max-wait 2400ms --seed 14 --trace"
+    )
+    expect ran.exit_code == 0 and ran.stderr == ""
+    expect ran.stdout == """
+         0.355 s  hopper 6 is filled with 17.0 g
+         0.373 s  hopper 2 is filled with 16.2 g
+         0.426 s  hopper 3 is filled with 13.9 g
+         0.460 s  hopper 7 is filled with 14.9 g
+         0.502 s  hopper 4 is filled with 12.0 g
+         0.517 s  hopper 1 is filled with 13.6 g
+         0.543 s  hopper 5 is filled with 8.9 g
+         0.591 s  hopper 8 is filled with 16.4 g
+         0.789 s  hopper 3 has settled
+         0.795 s  hopper 5 has settled
+         0.816 s  hopper 4 has settled
+         0.839 s  hopper 6 has settled
+         0.903 s  hopper 8 has settled
+         0.962 s  hopper 7 has settled
+         1.168 s  hopper 2 has settled
+         1.168 s  left bagger waits for better than 1.0 g over
+         1.173 s  left bagger takes 2 + 3 + 4 + 5
+         1.318 s  hopper 4 drops its load
+         1.321 s  hopper 3 drops its load
+         1.355 s  hopper 5 drops its load
+         1.362 s  hopper 2 drops its load
+         1.362 s  left bagger seals 51.0 g: good
+      Order complete: 1 of 1 bag of 50.0 g in 1.362 s
+
+      Good bags              1   51.0 g
+      Rejected bags          0    0.0 g
+      Stale loads discarded  0    0.0 g
+      Loads dumped           0    0.0 g
+      Fresh loads left over  4   61.9 g
+      Loads fed              8  112.9 g
+
+      Stuck gates: 0
+      Given away: 1.0 g (2.00% over the labels)
+      Lost: 0.0 g (0.00% of all fed)
+      Bag weights: 51.0 g to 51.0 g
+      Good bags a minute: 44.1
+
+      """
+  })
+}
+
+test "rejected, stale and dumped product is all lost" with scenarios {
+  with_tool(() => {
+    ran = run_command("--bags 12 --hoppers 8 --max-over 0.5 --stuck 10 --max-wait 6s --seed 3")
+    expect ran.exit_code == 0 and ran.stderr == ""
+    expect ran.stdout == """
+      Order complete: 12 of 12 bags of 50.0 g in 31.981 s
+
+      Good bags              12  602.4 g
+      Rejected bags           1   28.1 g
+      Stale loads discarded   6   65.9 g
+      Loads dumped           11  142.4 g
+      Fresh loads left over   2   22.0 g
+      Loads fed              70  860.8 g
+
+      Stuck gates: 3
+      Given away: 2.4 g (0.40% over the labels)
+      Lost: 236.4 g (27.46% of all fed)
+      Bag weights: 50.0 g to 50.5 g
+      Good bags a minute: 22.5
+
+      """
+  })
+}
+
+test "an order that only dumps is given up" with scenarios {
+  with_tool(() => {
+    ran = run_command("--bags 1 --label 100000 --hoppers 8 --max-over 0 --stuck 0")
+    expect ran.exit_code == 1 and ran.stderr.contains("gave up")
+    expect ran.stdout == """
+      Order stalled: 0 of 1 bag of 100,000.0 g in 600.000 s
+
+      Good bags                0           0.0 g
+      Rejected bags            0           0.0 g
+      Stale loads discarded    0           0.0 g
+      Loads dumped           583  14,581,860.4 g
+      Fresh loads left over    7     186,157.2 g
+      Loads fed              590  14,768,017.6 g
+
+      Stuck gates: 0
+      Given away: 0.0 g
+      Lost: 14,581,860.4 g (98.74% of all fed)
+      Bag weights: none
+      Good bags a minute: 0.0
+
+      """
   })
 }

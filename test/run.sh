@@ -31,6 +31,7 @@ expect_text err --hoppers
 
 expect_exit 0 "$PROGRAM" --help
 expect_text out usage
+expect_text out '--max-over GRAMS'
 
 # A signal stops a line that's running flat out, and there's still a report.
 expect_exit 143 timeout --preserve-status 2 "$PROGRAM" --bags 1000000000
@@ -48,3 +49,8 @@ expect_text err 'the disk is full'
 # The most hoppers and the finest weights make for the longest search.
 expect_exit 0 "$PROGRAM" --bags 1000 --hoppers 32 --label 100000
 expect_text out 'Order complete: 1,000 of 1,000 bags'
+
+# It's longer still when hardly anything fits, and each aging load has to be tried.
+expect_exit 0 "$PROGRAM" --bags 50 --hoppers 32 --label 100000 --max-over 0 --max-wait 6s
+expect_text out 'Order complete: 50 of 50 bags'
+expect_text out 'Bag weights: 100,000.0 g to 100,000.0 g'
