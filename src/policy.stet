@@ -45,16 +45,38 @@ fn choose_in_order(
   aging_since: Duration,
   max_over: Giveaway?,
 ) -> Choice? {
+  proved require is_newest_first(newest_first)
+  claim if result is some(choice) {
+    makes_up(choice, newest_first, shortfall.units) and is_allowed(choice.giveaway.units, max_over)
+  }
+
+  claim every rival: List<Size> {
+    if fits(rival, newest_first, shortfall.units, max_over) { result is not none }
+  }
+
+  claim if result is some(choice) {
+    is_best(choice, newest_first, shortfall.units, aging_since, max_over)
+  }
+
   if newest_first.last() is some(oldest) and oldest.load.filled_at <= aging_since {
     others = newest_first[..newest_first.size - 1]
+    prove every hoppers: List<Size> {
+      weight_of(newest_first, hoppers)
+        == weight_of(others, hoppers)
+          + if hoppers.has(oldest.hopper) { oldest.load.weight.units } else { 0 }
+    }
+
     rest = try least_giveaway(others, shortfall - oldest.load.weight)
 
     // If the lightest combination with this load is too heavy, they all are, so it's left out.
     if rest.is_too_heavy(max_over) {
+      prove is_ruled_out(oldest, newest_first, shortfall.units, max_over)
       return choose_in_order(others, shortfall, aging_since, max_over)
     }
 
+    spec picked = rest.hoppers
     hoppers = (rest.hoppers + [oldest.hopper]).sorted()
+    proof same_weight(others, hoppers, picked)
     return Choice { hoppers, giveaway: rest.giveaway, has_aging_load: true }
   }
 
@@ -109,6 +131,12 @@ spec fn makes_up(choice: Choice, offers: [Offer], needed: Int) -> Bool {
 spec fn beats(choice: Choice?, rival: [Size], offers: [Offer], needed: Int) -> Bool {
   if needed <= weight_of(offers, rival) <= Int.max_value() {
     choice is some(made) and needed + made.giveaway.units <= weight_of(offers, rival)
+  }
+}
+
+spec fn is_newest_first(offers: [Offer]) -> Bool {
+  every i in 0..offers.size {
+    every j in 0..i { offers[i].load.filled_at <= offers[j].load.filled_at }
   }
 }
 
