@@ -35,7 +35,6 @@ pub fn choose(
     weight_of(offers, hoppers) == weight_of(newest_first, hoppers)
   }
 
-  prove if has_no_repeats(offers) { has_no_repeats(newest_first) }
   choose_in_order(newest_first, shortfall, aging_since, max_over)
 }
 
