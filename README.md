@@ -1,6 +1,6 @@
 # Weigh Out the Chip Order
 
-Fills an order of snack bags on a simulated weigher. Many small hoppers refill and settle at the same time, while two baggers each look for a few whose weights add up to just over the label. A bagger may wait a moment for a better combination, uses aging product first, and tops up a bag that a stuck gate left short.
+Fills an order of snack bags on a simulated weigher. Many small hoppers refill and settle at the same time, while two baggers each look for a few whose weights add up to just over the label. A bagger may wait a moment for a better combination, uses aging product first, and tops up a bag that a stuck gate left short. Bags can be given an upper weight too.
 
 ## Running it
 
@@ -19,35 +19,54 @@ prints
 
     Stuck gates: 3
     Given away: 38.8 g (0.39% over the labels)
+    Lost: 0.0 g (0.00% of all fed)
+    Bag weights: 50.0 g to 58.1 g
+    Good bags a minute: 95.5
 
 Time is simulated, so that takes an instant, and the same options always give the same run. Some more to try:
 
     tmp/main --patience 0s                  # never wait: quicker, but more is given away
     tmp/main --stuck 20 --max-wait 5s       # a bad day
+    tmp/main --max-over 1                   # no bag above 51.0 g
     tmp/main --bags 10 --trace --speed 1    # watch it in real time
 
 `--help` lists all of the options. The exit code is 0 for a complete order, 1 if the line gave up, 2 for a wrong option and 3 if the report or the trace couldn't be written. Ctrl-C stops the line, and reports what was made. The program then ends by that signal. If the trace's reader leaves, as `| head` does, it ends quietly with 141.
 
+## An upper weight
+`--max-over GRAMS` is the most that a bag may weigh above its label, in whole tenths from 0 up. Without it there's no upper weight. Baggers then take only combinations that *fit* between the label and that weight, so a short bag with no top-up that fits is rejected. When the hoppers stand full and nothing fits an empty bag, the oldest load is dumped to make way for another, and the report has a row for those. NOTES.md has the exact rules.
+
+The report's last three lines show what that costs. Lost is the rejected bags, stale loads and dumped loads. With `--bags 20000 --hoppers 10`:
+
+| | Given away | Lost | Heaviest bag | Good bags a minute |
+|-|-|-|-|-|
+| No upper weight | 3.38% | 0.35% | 65.8 g | 73.2 |
+| `--max-over 1` | 0.51% | 4.16% | 51.0 g | 53.4 |
+
 ## What's proved
 Product only moves through src/weigher.stet. Whatever order the hoppers and baggers act in:
-- A bag is accepted exactly when it's up to its label, and nothing in it has waited beyond the limit.
+- A bag is accepted exactly when it's up to its label, it's within its upper weight if it has one, and nothing in it has waited beyond the limit.
 - Only a hopper that's marked as settled and free can be promised, and a promise never passes to another bag. A bag only gets product from a hopper that was promised to it.
 - When a settled, free hopper is checked, its load is discarded and counted exactly if it has waited beyond the limit.
+- Only a settled load that's promised to no bag can be dumped. It leaves its hopper, and is counted once, as dumped.
+- The books have the weights of the lightest and the heaviest good bag.
 - All that was fed is in a hopper, an open bag or the books, to the tenth of a gram. Once the machine is cleared, it's all in the books.
 - Each load that's cleared out is counted once, by number and by weight: as stale if it's beyond the limit, or else as left over.
 - There are never more good bags than were ordered, and the order isn't complete with fewer.
 
 For a bagger's choice:
 - The hoppers on offer are just those that are settled, free and still fresh at the time that's asked about.
-- The choice is the lightest combination of the offers that makes up what the bag lacks, and there is one whenever they weigh enough. If the oldest load is aging, the choice has it, and is the lightest that does. If several are equally old, that holds for one of them.
-- These proofs stop at src/line.stet, which works out the times for "fresh" and "aging", and passes the offers on. That part is only tested.
+- The choice is a combination of the offers that fits: it makes up what the bag lacks, and gives away no more than any `--max-over`. There's a choice whenever any combination fits.
+- If any aging load is in a combination that fits, the choice has the oldest such load, and is the lightest that does. If several are equally old, that holds for one of them. Otherwise it's the lightest of all.
+- A load is picked for dumping exactly when the offers weigh at least the label. It's the oldest, from the lowest-numbered hopper in a tie.
+- These proofs stop at src/line.stet, which works out the times for "fresh" and "aging", and passes on the offers, the label and the upper weight. That part is only tested.
 
 For the rest of the line:
 - A hopper is only marked as settled by a task that runs that hopper, after it has slept for a full 250 to 900 ms, whether the hopper was just filled or just freed. That each hopper has just one task is only tested.
 - Loads are dated, checked and cleared out, and bags are sealed, by the line's clock, which never runs backward.
+- A load is only dumped after a check has found that no hopper is filling, settling or promised, and that neither bag holds any product. That nothing fits just then, and that a dump is never late, is only tested.
 - A run's books are read after the clear-out, and it's called complete exactly when the Weigher says so.
 - A drawn load is 16% to 34% of the label, rounded up to a tenth of a gram.
-- The number of bags, the label and `--max-wait` go unchanged from the parsed options into the line's setup, and from there into the Weigher.
+- The number of bags, the label, `--max-wait` and `--max-over` go unchanged from the parsed options into the line's setup, and from there into the Weigher.
 
 ## What's checked at run time
 A step that's out of turn, such as filling a full hopper or sealing a bag that still expects a load, stops the program.
@@ -55,7 +74,8 @@ A step that's out of turn, such as filling a full hopper or sealing a bag that s
 ## What's only tested
 src/audit.tests replays whole runs against SPEC.md and NOTES.md, with books, times and a search of its own. It checks:
 - That each hopper fills, settles, drops and is freed in the times that NOTES.md gives, and that stale loads go promptly.
-- That each choice in a run is the lightest on offer at that moment, with the aging load if there is one.
+- That each choice in a run is the lightest on offer that fits at that moment, with the oldest aging load that can be used, if there is one.
+- That a load is dumped exactly when it should be, that it's the right one, and that its hopper refills.
 - That a bagger waits exactly when it should: to form a bag, to stand by, for a better combination or for a top-up.
 - That a short bag is rejected when its time is up, and no sooner.
 - That the line gives up exactly when a check finds no new good bag, and that the books match the events.
@@ -65,13 +85,13 @@ Other tests cover:
 - That loads and times reach both ends of their ranges, and that gates stick as often as was asked.
 - That a line that's stopped under `--speed` is reported as it stood at that moment.
 - That lost output gives exit code 3, and that a reader who leaves the trace ends the line quietly.
-- Reading the options and their defaults, the signals, the trace and the report, including the amount given away.
+- Reading the options and their defaults, the signals, the trace and the report, including the amounts given away and lost, the rate and their rounding.
 
 ## The code
 | File in src/ | What it has |
 |-|-|
 | weigher.stet | The hoppers, the open bags, the books and the rules |
-| combination.stet, policy.stet | Which hoppers to open, and whether to wait |
+| combination.stet, policy.stet | Which hoppers to open, whether to wait, and which load to dump |
 | proofs/policy.stet | Lemmas for the proof of a bagger's choice |
 | line.stet | A task for each hopper and each bagger, and a watchdog |
 | hardware.stet, timeline.stet | The simulated machine, and simulated time |
