@@ -1,18 +1,20 @@
 # Notes
 
 ## Open questions
-There are none.
+1. Does product go on aging on the return belt? The ticket doesn't say. It does here, since a fresh start in each hopper would let old chips reach a customer, against rule 4. So some of what's sent back is still lost, as stale.
+2. Should a load that goes stale on the belt be thrown off it? Here it isn't, since the ticket gives a hopper the load that was put there first. It's discarded once that hopper has settled, which costs the hopper about a second.
 
 ## Rules that must always hold
 1. No bag is accepted below its labeled weight, even by a tenth of a gram.
 2. A hopper is used only after it has settled.
 3. A hopper is never promised to two bags.
-4. Product that has waited beyond the limit never reaches a customer. It's discarded and counted.
-5. Every tenth of a gram that was fed is accounted for.
+4. Product that has waited beyond the limit never reaches a customer, even by way of the belt. It's discarded and counted.
+5. Every tenth of a gram that was fed is accounted for. The report's rows add up to it, however often a load goes round.
 6. The line never makes more good bags than were ordered, and only calls the order complete when it has made them all.
 7. No good bag is over its upper weight, even by a tenth of a gram, whatever the hoppers and baggers do.
-8. Only a settled load that's promised to no bag is dumped. It's counted once, as dumped.
+8. Only a settled load that's promised to no bag is dumped or sent back. A dump is counted once, as dumped.
 9. Without `--max-over` there's no upper weight and nothing is dumped. The option costs such a run no time, and changes nothing in its trace or its report.
+10. Without `--send-back` nothing goes onto the belt. The option costs such a run no time, and changes nothing in its trace or its report.
 
 ## Other rules
 ### Decided by the owner
@@ -31,8 +33,18 @@ There are none.
 - One load is dumped as soon as all of these are true: a bagger has an empty bag open that nothing fits, the loads on offer together weigh at least the label, no hopper is filling, settling or promised, and neither bag holds any product. A stuck hopper doesn't hold up a dump.
 - The oldest load on offer is dumped, from the lowest-numbered hopper in a tie. That takes no time and can't stick, and the hopper refills as usual.
 
+### The return belt
+- `--send-back` without `--max-over` is a wrong option.
+- With it, each load that would be dumped goes onto the belt instead. The belt holds any number of loads, and takes no time.
+- A hopper that has just dropped its load into a bag takes the usual time to fill. It then gets the load that was put on the belt first, whole, and no weight is drawn. If the belt is empty, it gets new product.
+- A hopper that's starting, or that sent back or discarded its load, always gets new product.
+- A load's age counts from when it first fell into a hopper, for staleness, for aging and for which load is the oldest. Otherwise a load from the belt is like any other, and can be sent back again.
+- What's on the belt when the line stops counts as left over, or as stale if it's beyond the limit.
+- Sending a load back isn't progress, so it doesn't keep the line from giving up.
+
 ### The report
-- It has a row for dumped loads just when `--max-over` is given, even if there are none.
+- It has a row for dumped loads just when `--max-over` is given, even if there are none. Under `--send-back` there never are.
+- `Loads fed` counts only new product. Just under `--send-back`, a line after the stuck gates counts each trip onto the belt, even if there are none. A trip isn't a loss.
 - However the run ended, its last lines give what was lost, the weights of the lightest and heaviest good bags (or `none`), and the good bags a minute.
 - Lost is the rejected bags, the stale loads and the dumped loads, but not fresh leftovers. The rate is over the time as the heading shows it, to the millisecond.
 - In those lines halves round up. The share that's lost is 0.00% if nothing was fed, and the rate is 0.0 if no time passed.
