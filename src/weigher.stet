@@ -1,5 +1,5 @@
-// The state of the machine: its hoppers, its open bags and its books. Product only moves through
-// the methods here, which never wait, so the rules hold however the callers take turns.
+// The state of the machine: its hoppers, its open bags, its return belt and its books. Product only
+// moves through the methods here, which never wait, so the rules hold however callers take turns.
 import ./grams { Giveaway, Grams, Portion }
 
 pub type BagCount = Int where it >= 1
@@ -7,13 +7,15 @@ pub type BagCount = Int where it >= 1
 pub data Order {
   bags: BagCount,
   label: Portion,
-  max_wait: Duration,  // This is the longest from filling a hopper to sealing its product in a bag.
+  max_wait: Duration,          // This is the longest from feeding a load to sealing it in a bag.
   max_over: Giveaway? = none,  // Without this, a bag has no upper weight.
+  send_back: Bool = false,     // With this, a load that would be dumped goes onto the belt.
 }
 
 pub type Bagger = left | right
 
-// Times are measured from the start of the run.
+// Times are measured from the start of the run. `filled_at` is when the load first fell into a
+// hopper, so it goes on aging however often it's sent back.
 pub data Load { weight: Portion, filled_at: Duration }
 
 pub fn Order.is_stale(self, load: Load, now: Duration) -> Bool { now - load.filled_at > @max_wait }
@@ -60,6 +62,7 @@ pub data Books {
   dumped: Tally = Tally {},     // These loads made way for others, since nothing fit.
   left_over: Tally = Tally {},  // These loads were still fresh when the line stopped.
   stuck_gates: Size = 0,
+  sent_back: Size = 0,  // This counts trips onto the belt, and a load can make several.
   good_weights: WeightRange? = none,
 }
 
@@ -67,14 +70,16 @@ pub type Weigher {
   pub readonly order: Order,
   pub readonly hoppers: List<Hopper>,
   pub readonly bags: [Bag?; 2] = [none, none],  // Each bagger has at most one bag open.
+  pub readonly belt: Deque<Load> = Deque(),
   pub readonly books: Books = Books {},
 }
-  // All that was fed is in the books, a hopper or an open bag.
+  // All that was fed is in the books, in a hopper or an open bag, or on the belt.
   claim @books.fed.weight.units
     == accounted_for(@books)
       + @hoppers.sum(hopper => in_hopper(hopper))
       + in_bag(@bags[0])
       + in_bag(@bags[1])
+      + @belt.items().sum(load => load.weight.units)
 
   // The order isn't exceeded, even if every open bag turns out good.
   claim @books.good.count + one_if_open(@bags[0]) + one_if_open(@bags[1]) <= @order.bags
@@ -208,6 +213,15 @@ pub fn Weigher.fill(edit self, hopper: Size, load: Load) {
   @books.fed.add(load.weight)
 }
 
+// Moves the load that was sent back first into the hopper, and returns it, if the belt has any.
+pub fn Weigher.fill_from_belt(edit self, hopper: Size) -> Load? {
+  require @hoppers[hopper] is :empty
+
+  load = try @belt.pop_front()
+  @hoppers[hopper] = :settling(load)
+  load
+}
+
 pub fn Weigher.settle(edit self, hopper: Size) {
   claim @hoppers[hopper] is :ready(_) and others_are_unchanged(old @hoppers, @hoppers, hopper)
 
@@ -331,24 +345,35 @@ pub fn Weigher.discard_if_stale(edit self, hopper: Size, now: Duration) -> Bool 
   true
 }
 
-// Empties a hopper to make way for another load. Returns false if it isn't settled and free.
+// Empties a hopper to make way for another load, onto the belt if the order says so. Returns false
+// if it isn't settled and free.
 pub fn Weigher.dump(edit self, hopper: Size) -> Bool {
   claim if old @hoppers[hopper] is :ready(held) {
     result
       and @hoppers[hopper] is :empty
       and others_are_unchanged(old @hoppers, @hoppers, hopper)
-      and is_one_more(old @books.dumped, @books.dumped, held.weight.units)
+      and if @order.send_back {
+        @belt.items() == old @belt.items() + [held] and @books.sent_back == old @books.sent_back + 1
+      } else {
+        is_one_more(old @books.dumped, @books.dumped, held.weight.units)
+      }
   } else {
     not result and self == old self
   }
 
   :ready(load) = @hoppers[hopper] else return false
-  @books.dumped.add(load.weight)
+  if @order.send_back {
+    @belt.push_back(load)
+    @books.sent_back += 1
+  } else {
+    @books.dumped.add(load.weight)
+  }
+
   @hoppers[hopper] = :empty
   true
 }
 
-// Clears out the hoppers and the open bags when the line has stopped.
+// Clears out the hoppers, the open bags and the belt when the line has stopped.
 pub fn Weigher.drain(edit self, now: Duration) {
   // The books then account for all that was fed.
   claim @books.fed.weight.units == accounted_for(@books)
@@ -375,6 +400,7 @@ pub fn Weigher.drain(edit self, now: Duration) {
     now,
   )
   if @bags[1] is some(bag) { @books.write_off(bag.loads, @order, now) }
+  @books.write_off(replace(edit @belt, Deque()).into_list(), @order, now)
   @hoppers = List.filled(@hoppers.size, Hopper.empty)
   @bags = [none, none]
 }
@@ -382,7 +408,10 @@ pub fn Weigher.drain(edit self, now: Duration) {
 spec fn held_by_all(hoppers: [Hopper]) -> [Load] { hoppers.flat_map(hopper => held_by(hopper)) }
 
 spec fn loads_inside(weigher: Weigher) -> [Load] {
-  held_by_all(weigher.hoppers) + loads_in(weigher.bags[0]) + loads_in(weigher.bags[1])
+  held_by_all(weigher.hoppers)
+    + loads_in(weigher.bags[0])
+    + loads_in(weigher.bags[1])
+    + weigher.belt.items()
 }
 
 spec fn is_written_off(

@@ -1,6 +1,12 @@
 // Returns a weigher for 25 g bags whose hoppers were filled at the start, and have settled.
-fn settled(weights: [Portion], bags: BagCount = 2, max_over: Giveaway? = none) -> Weigher {
-  var weigher = Weigher.new(Order { bags, label: 25.0, max_wait: 10s, max_over }, weights.size)
+fn settled(
+  weights: [Portion],
+  bags: BagCount = 2,
+  max_over: Giveaway? = none,
+  send_back: Bool = false,
+) -> Weigher {
+  order = Order { bags, label: 25.0, max_wait: 10s, max_over, send_back }
+  var weigher = Weigher.new(order, weights.size)
   for hopper, weight in weights {
     weigher.fill(hopper, Load { weight, filled_at: 0s })
     weigher.settle(hopper)
@@ -159,4 +165,52 @@ test "the machine is at rest with a stuck gate, but not while product is on its 
   expect weigher.dump(1) and not weigher.is_at_rest()
   weigher.fill(1, Load { weight: 9.0, filled_at: 2s })
   expect not weigher.is_at_rest()
+}
+
+test "loads come off the belt in the order that they went on, and aren't fed again" {
+  var weigher = settled([7.0, 8.0, 9.0], send_back: true)
+  expect weigher.dump(1) and weigher.dump(2) and weigher.dump(0)
+  expect weigher.fill_from_belt(0)?.weight == 8.0
+
+  // It has to settle before it can go round again.
+  expect not weigher.dump(0)
+  weigher.settle(0)
+  expect weigher.dump(0)
+  expect [0, 1, 2].map(hopper => weigher.fill_from_belt(hopper)?.weight) == [9.0, 7.0, 8.0]
+
+  weigher.drain(1s)
+  all = Tally { count: 3, weight: 24.0 }
+  expect weigher.books == Books { fed: all, left_over: all, sent_back: 4 }
+}
+
+test "a load that's dumped doesn't come back" {
+  var weigher = settled([9.0])
+  expect weigher.dump(0)
+  expect weigher.fill_from_belt(0) is none and weigher.hopper(0) is :empty
+}
+
+test "going round doesn't make a load any fresher" {
+  var weigher = settled([25.0, 9.0], send_back: true)
+  for hopper in 0..2 {
+    expect weigher.dump(hopper)
+    expect weigher.fill_from_belt(hopper)?.filled_at == 0s
+    weigher.settle(hopper)
+  }
+
+  weigher.load_bag(:left, [0])
+  expect weigher.seal(:left, 10s + 1us) == :stale
+  expect weigher.discard_if_stale(1, 10s + 1us)
+}
+
+test "draining clears the belt once, and tells stale product from fresh there too" {
+  var weigher = settled([1.0], send_back: true)
+  expect weigher.dump(0)
+  weigher.fill(0, Load { weight: 2.0, filled_at: 1us })
+  weigher.settle(0)
+  expect weigher.dump(0)
+  for _ in 0..2 {
+    weigher.drain(10s + 1us)
+    expect weigher.books.stale == Tally { count: 1, weight: 1.0 }
+    expect weigher.books.left_over == Tally { count: 1, weight: 2.0 }
+  }
 }
