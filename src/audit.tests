@@ -16,7 +16,7 @@ data Chips { tenths: Int, filled_at: Duration }
 
 type Phase = filling | settling(Chips) | ready(Chips) | opening(Chips, Bagger) | stuck(Chips)
 
-data Hopper { phase: Phase = :filling, since: Duration = 0s }
+data Hopper { phase: Phase = :filling, since: Duration = 0s, has_just_dropped: Bool = false }
 
 fn Hopper.chips(self) -> Chips? {
   match @phase {
@@ -53,12 +53,14 @@ type Replay {
   now: Duration = 0s,
   hoppers: List<Hopper>,
   stations: [Station; 2] = [Station {}, Station {}],
+  belt: List<Chips> = [],
   fed: List<Int> = [],
   good: List<Int> = [],
   rejected: List<Int> = [],
   stale: List<Int> = [],
   dumped: List<Int> = [],
   stuck_gates: Int = 0,
+  sent_back: Int = 0,
 }
 
 pub fn check_run(setup: Setup, log: [(Duration, Event)], outcome: Outcome) {
@@ -141,14 +143,15 @@ fn Replay.must_dump(self) -> Bool {
     and Bagger.all.any(bagger => @stations[Int(bagger)].is_open and @best_fit(bagger) is none)
 }
 
-fn Replay.dump(edit self, hopper: Size, tenths: Int) {
+// Returns the load that a hopper gives up because nothing fits.
+fn Replay.make_way(edit self, hopper: Size, tenths: Int) -> Chips {
   expect @must_dump()
   offers = @offers()
   dumped = offers.get(hopper) else panic("a dumped load wasn't on offer")
   expect tenths == dumped.tenths
   expect offers.all((other, chips) => (dumped.filled_at, hopper) <= (chips.filled_at, other))
   @enter(hopper, :filling, least: 0s)
-  @dumped.push(tenths)
+  dumped
 }
 
 fn Replay.is_fresh(self, chips: Chips, time: Duration) -> Bool {
@@ -171,8 +174,15 @@ fn Replay.follow(edit self, event: Event) {
       label = @setup.order.label.units
       expect (label * 16 + 99) / 100 <= weight.units <= (label * 34 + 99) / 100
       expect @hoppers[hopper].phase is :filling
+      expect not @hoppers[hopper].has_just_dropped or @belt.is_empty()
       @enter(hopper, :settling(Chips { tenths: weight.units, filled_at: @now }), least: 300ms)
       @fed.push(weight.units)
+    }
+    :filled_from_belt(hopper, weight) => {
+      expect @hoppers[hopper].has_just_dropped and not @belt.is_empty()
+      chips = @belt.remove(0)  // They're as old as if they had never left their first hopper.
+      expect weight.units == chips.tenths
+      @enter(hopper, :settling(chips), least: 300ms)
     }
     :settled(hopper) => {
       // This is timed from the fill, or from the freeing of the gate if that came later.
@@ -185,6 +195,7 @@ fn Replay.follow(edit self, event: Event) {
       :opening(chips, owner) = @hoppers[hopper].phase else panic("a gate opened with no promise")
       expect @now - @hoppers[hopper].since <= 200ms
       @enter(hopper, :filling, least: 120ms)
+      @hoppers[hopper].has_just_dropped = true
       @stations[Int(owner)].contents.push(chips)
       @set_deadline(owner)
     }
@@ -204,7 +215,17 @@ fn Replay.follow(edit self, event: Event) {
       @enter(hopper, :filling, least: 0s)
       @stale.push(chips.tenths)
     }
-    :dumped(hopper, weight) => @dump(hopper, weight.units)
+    :dumped(hopper, weight) => {
+      expect not @setup.order.send_back
+      chips = @make_way(hopper, weight.units)
+      @dumped.push(chips.tenths)
+    }
+    :sent_back(hopper, weight) => {
+      expect @setup.order.send_back
+      chips = @make_way(hopper, weight.units)
+      @belt.push(chips)
+      @sent_back += 1
+    }
     :sealed(bagger, weight, verdict) => @seal(bagger, weight.units, verdict)
   }
 }
@@ -355,12 +376,13 @@ fn Replay.check_outcome(self, outcome: Outcome) {
 
   var stale = copy @stale, left_over = List<Int>()
   in_hoppers = @hoppers.filter_map(hopper => hopper.chips())
-  for chips in in_hoppers + @stations.flat_map(station => station.contents) {
+  for chips in in_hoppers + @stations.flat_map(station => station.contents) + @belt {
     if @is_fresh(chips, @now) { left_over.push(chips.tenths) } else { stale.push(chips.tenths) }
   }
 
   books = outcome.books
   expect books.stuck_gates == @stuck_gates
+  expect books.sent_back == @sent_back
   expect tenths_of(books.stale) == total(stale)
   expect tenths_of(books.dumped) == total(@dumped)
   expect tenths_of(books.left_over) == total(left_over)
@@ -369,4 +391,7 @@ fn Replay.check_outcome(self, outcome: Outcome) {
   expect books.good_weights?.lightest.units == @good.min()
   expect books.good_weights?.heaviest.units == @good.max()
   expect tenths_of(books.rejected) == total(@rejected)
+
+  rows = [books.good, books.rejected, books.stale, books.dumped, books.left_over]
+  expect rows.sum(row => row.weight.units) == @fed.sum()
 }

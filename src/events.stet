@@ -5,6 +5,7 @@ import ./weigher { Bagger, Verdict }
 
 pub type Event =
   | filled(hopper: Size, weight: Grams)
+  | filled_from_belt(hopper: Size, weight: Grams)
   | settled(hopper: Size)
   | held_out(bagger: Bagger, giveaway: Grams)
   | chose(bagger: Bagger, hoppers: List<Size>)
@@ -13,6 +14,7 @@ pub type Event =
   | freed(hopper: Size)
   | discarded(hopper: Size, weight: Grams)
   | dumped(hopper: Size, weight: Grams)
+  | sent_back(hopper: Size, weight: Grams)
   | sealed(bagger: Bagger, weight: Grams, verdict: Verdict)
 
 pub port Events {

@@ -11,6 +11,7 @@ import ./weigher { Bagger, Books, Load, Offer, Order, Weigher }
 // allow(slow-guard): Sealing a bag checks each hopper for a promise, and there are at most 32.
 shared port Machine = Weigher {
   fill,
+  fill_from_belt,
   settle,
   open_bag,
   promise,
@@ -138,14 +139,22 @@ fn run_hopper(turn: Turn, hopper: Size, setup: Setup) {
   claim before Machine.unjam(freed) { freed == hopper }
   claim before let_settle(_, settling, _) { settling == hopper }
 
-  var mechanism = Mechanism.new(setup.seed, hopper)
+  var mechanism = Mechanism.new(setup.seed, hopper), has_just_dropped = false
   loop {
     match Machine.hopper(hopper) {
       :empty => {
         turn.sleep(mechanism.feeding_time())
-        weight = mechanism.portion(setup.order.label)
-        Machine.fill(hopper, Load { weight, filled_at: Timeline.now() })
-        record(:filled(hopper, weight))
+
+        // A hopper that was emptied in any other way gets new product, so that the mix changes.
+        if has_just_dropped and Machine.fill_from_belt(hopper) is some(returned) {
+          record(:filled_from_belt(hopper, returned.weight))
+        } else {
+          weight = mechanism.portion(setup.order.label)
+          Machine.fill(hopper, Load { weight, filled_at: Timeline.now() })
+          record(:filled(hopper, weight))
+        }
+
+        has_just_dropped = false
       }
       :settling(_) => {
         let_settle(turn, hopper, edit mechanism)
@@ -158,6 +167,7 @@ fn run_hopper(turn: Turn, hopper: Size, setup: Setup) {
       }
       :promised(_, _) => {
         try_gate(turn, hopper, edit mechanism, setup.stuck_chance)
+        has_just_dropped = Machine.hopper(hopper) is :empty
         nudge_baggers()
       }
       :stuck(_) => {
@@ -270,7 +280,10 @@ fn dump_if_blocked(order: Order) {
   offer = policy.load_to_dump(usable_offers(), order.label) else return
   if not Machine.dump(offer.hopper) { panic("a hopper that was just offered isn't free") }
   nudge_hopper(offer.hopper)
-  record(:dumped(offer.hopper, offer.load.weight))
+  weight = offer.load.weight
+  record(
+    if order.send_back { :sent_back(offer.hopper, weight) } else { :dumped(offer.hopper, weight) }
+  )
 }
 
 fn best_choice(bagger: Bagger, order: Order) -> Choice? {

@@ -267,6 +267,88 @@ test "a line with an upper weight keeps the rules" (
   })
 }
 
+fn with_belt(setup: Setup, max_over: Giveaway) -> Setup {
+  Setup { ..setup, order: Order { ..setup.order, max_over, send_back: true } }
+}
+
+test "loads go round again when nothing fits, with or without stuck gates" {
+  setup = Setup { ..usual, hoppers: 8, stuck_chance: each(0, 10), seed: each(1..6) }
+  outcome = audited(with_belt(setup, each(0.0, 0.3)))
+  expect outcome.ending == :complete and outcome.books.dumped.count == 0
+  expect Events.log.any(entry => entry.1 is :filled_from_belt(_, _))
+}
+
+// Returns what a hopper did with each load that it got from the belt.
+fn fates_of_returned_loads() -> List<Event> {
+  var fates = List<Event>(), holders = Set<Size>()
+  for (_, event) in Events.log {
+    match event {
+      :filled_from_belt(hopper, _) => _ = holders.add(hopper)
+      :filled(hopper, _) => _ = holders.swap_remove(hopper)
+      :released(hopper) | :sent_back(hopper, _) | :discarded(hopper, _) => {
+        if holders.has(hopper) { fates.push(event) }
+      }
+      else => {}
+    }
+  }
+
+  fates
+}
+
+test "a load from the belt can be bagged, be sent back again or go stale" {
+  _ = audited(with_belt(Setup { ..with_max_wait(8s), hoppers: 8 }, 0.1))
+  fates = fates_of_returned_loads()
+  expect fates.any(fate => fate is :released(_))
+  expect fates.any(fate => fate is :sent_back(_, _))
+  expect fates.any(fate => fate is :discarded(_, _))
+}
+
+test "two baggers share the belt in the same way however they're scheduled" {
+  setup = with_belt(Setup { ..for_bags(3), hoppers: 8 }, 0.0)
+  expected = audited(setup)
+  expect Events.log.any(entry => entry.1 is :filled_from_belt(_, _))
+  expect simulate(only: [], () => run(setup)) == expected
+}
+
+test "a line that only sends back gives up, and most of its belt is stale" {
+  order = Order { ..usual.order, label: 100_000.0 }
+  outcome = audited(with_belt(Setup { ..usual, order, hoppers: 8 }, 0.0))
+  expect outcome.ending == :stalled and outcome.elapsed == 10m
+  expect outcome.books.sent_back == 583 and outcome.books.fed.count == 590
+  expect outcome.books.stale.count > 550 and outcome.books.left_over.count > 8
+}
+
+test "the books balance wherever a line with a belt is interrupted" {
+  setup = with_belt(Setup { ..usual, hoppers: 8, stuck_chance: 10, speed: 1 }, 0.0)
+  outcome = tasks.limit_waits(10s + 130ms * each(0..30), () => audited(setup))
+  expect outcome.ending == :interrupted and outcome.books.sent_back > 0
+}
+
+// With more hoppers, a looser fit or more stuck gates, a short run seldom uses the belt.
+type FewHoppers = Int where 8 <= it <= 11
+type FewTenths = Int where 0 <= it <= 5
+type LowChance = Int where 0 <= it <= 20
+
+test "a line with a belt keeps the rules" (
+  bags: FewBags,
+  hoppers: FewHoppers,
+  max_over: FewTenths,
+  max_wait: Millis,
+  patience: Millis,
+  stuck_chance: LowChance,
+  seed: Int,
+) {
+  setup = Setup {
+    order: Order { ..usual.order, bags, max_wait: Duration.from_ms(max_wait) * 4 },
+    hoppers,
+    patience: Patience { ..usual.patience, limit: Duration.from_ms(patience) },
+    stuck_chance,
+    seed,
+  }
+
+  _ = audited(with_belt(setup, Grams.units(max_over)))
+}
+
 test "what's cleared out is fresh at the limit, and stale just beyond it" {
   // Nothing drops, so the hoppers keep their first loads until the line gives up.
   stuck_line = Setup { ..with_max_wait(1h), hoppers: 8, stuck_chance: 100 }

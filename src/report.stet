@@ -80,6 +80,8 @@ fn bags_a_minute(bags: Size, elapsed: Duration) -> Rate {
 pub fn trace_line(time: Duration, event: Event) -> Text {
   what = match event {
     :filled(hopper, weight) => "hopper {number(hopper)} is filled with {in_grams(weight)}"
+    :filled_from_belt(hopper, weight) =>
+      "hopper {number(hopper)} is filled with {in_grams(weight)} from the belt"
     :settled(hopper) => "hopper {number(hopper)} has settled"
     :held_out(bagger, giveaway) =>
       "{bagger.name} bagger waits for better than {in_grams(giveaway)} over"
@@ -90,6 +92,7 @@ pub fn trace_line(time: Duration, event: Event) -> Text {
     :freed(hopper) => "hopper {number(hopper)} has its gate freed"
     :discarded(hopper, weight) => "hopper {number(hopper)} discards {in_grams(weight)} as stale"
     :dumped(hopper, weight) => "hopper {number(hopper)} dumps {in_grams(weight)}"
+    :sent_back(hopper, weight) => "hopper {number(hopper)} sends back {in_grams(weight)}"
     :sealed(bagger, weight, verdict) => {
       fate = if verdict is :good { "good" } else { "rejected as {verdict.name}" }
       "{bagger.name} bagger seals {in_grams(weight)}: {fate}"

@@ -66,6 +66,7 @@ test bags_a_minute {
 
 test trace_line {
   1s, :filled(0, 12.5)            => "   1.000 s  hopper 1 is filled with 12.5 g"
+  1s, :filled_from_belt(1, 15.6)  => "   1.000 s  hopper 2 is filled with 15.6 g from the belt"
   1s, :settled(0)                 => "   1.000 s  hopper 1 has settled"
   1s, :held_out(:left, 0.4)       => "   1.000 s  left bagger waits for better than 0.4 g over"
   1s, :released(0)                => "   1.000 s  hopper 1 drops its load"
@@ -73,6 +74,7 @@ test trace_line {
   1s, :freed(0)                   => "   1.000 s  hopper 1 has its gate freed"
   1s, :discarded(0, 12.5)         => "   1.000 s  hopper 1 discards 12.5 g as stale"
   1s, :dumped(5, 15.6)            => "   1.000 s  hopper 6 dumps 15.6 g"
+  1s, :sent_back(5, 15.6)         => "   1.000 s  hopper 6 sends back 15.6 g"
   1s, :sealed(:left, 50.1, :good) => "   1.000 s  left bagger seals 50.1 g: good"
 }
 
