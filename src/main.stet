@@ -15,6 +15,7 @@ data Options {
   bags: BagCount = 200,         // how many good bags to make
   label: Label = 50.0,          // the weight on each bag's label
   max_over: Giveaway?,          // the most that a bag may weigh above its label
+  send_back: Bool,              // under --max-over, send loads round again instead of dumping them
   hoppers: HopperCount = 16,    // how many hoppers there are
   max_wait: MaxWait = 20s,      // how long product may wait before it's stale
   patience: Delay = 400ms,      // how long a bagger may wait for a better combination
@@ -23,7 +24,7 @@ data Options {
   seed: Int = 1,                // the same seed and options give the same run
   speed: Speed?,                // run at N times real time, and not flat out
   trace: Bool,                  // print each thing that happens
-}
+} where not send_back or max_over is not none, "--send-back needs --max-over"
 
 Options is cli.Cli {
   label as "--label GRAMS", good_enough as "--good-enough GRAMS"
@@ -40,9 +41,16 @@ fn Options.setup(self) -> Setup {
     and result.order.label == @label
     and result.order.max_wait == @max_wait
     and result.order.max_over == @max_over
+    and result.order.send_back == @send_back
 
   Setup {
-    order: Order { bags: @bags, label: @label, max_wait: @max_wait, max_over: @max_over },
+    order: Order {
+      bags: @bags,
+      label: @label,
+      max_wait: @max_wait,
+      max_over: @max_over,
+      send_back: @send_back,
+    },
     hoppers: @hoppers,
     patience: Patience { limit: @patience, good_enough: @good_enough },
     stuck_chance: @stuck,

@@ -382,3 +382,268 @@ test "an order that only dumps is given up" with scenarios {
       """
   })
 }
+
+test "a load that's sent back is cleared off the belt, and its hopper gets new product"
+    with scenarios {
+  with_tool(() => {
+    ran = run_command(
+      "--bags 1 --hoppers 8 --max-over 0.5 --stuck 0 --seed 620 --send-back --trace"
+    )
+    expect ran.exit_code == 0 and ran.stderr == ""
+    expect ran.stdout == """
+         0.322 s  hopper 6 is filled with 15.6 g
+         0.326 s  hopper 4 is filled with 16.6 g
+         0.344 s  hopper 7 is filled with 15.7 g
+         0.397 s  hopper 3 is filled with 17.0 g
+         0.511 s  hopper 8 is filled with 14.7 g
+         0.523 s  hopper 5 is filled with 14.9 g
+         0.583 s  hopper 1 is filled with 15.5 g
+         0.588 s  hopper 2 is filled with 15.9 g
+         0.628 s  hopper 6 has settled
+         0.685 s  hopper 4 has settled
+         0.714 s  hopper 3 has settled
+         0.829 s  hopper 5 has settled
+         0.841 s  hopper 1 has settled
+         0.879 s  hopper 8 has settled
+         0.962 s  hopper 2 has settled
+         1.205 s  hopper 7 has settled
+         1.205 s  hopper 6 sends back 15.6 g
+         1.592 s  hopper 6 is filled with 16.9 g
+         2.217 s  hopper 6 has settled
+         2.217 s  left bagger takes 3 + 4 + 6
+         2.401 s  hopper 6 drops its load
+         2.403 s  hopper 4 drops its load
+         2.405 s  hopper 3 drops its load
+         2.405 s  left bagger seals 50.5 g: good
+      Order complete: 1 of 1 bag of 50.0 g in 2.405 s
+
+      Good bags              1   50.5 g
+      Rejected bags          0    0.0 g
+      Stale loads discarded  0    0.0 g
+      Loads dumped           0    0.0 g
+      Fresh loads left over  6   92.3 g
+      Loads fed              9  142.8 g
+
+      Stuck gates: 0
+      Loads sent back: 1
+      Given away: 0.5 g (1.00% over the labels)
+      Lost: 0.0 g (0.00% of all fed)
+      Bag weights: 50.5 g to 50.5 g
+      Good bags a minute: 24.9
+
+      """
+  })
+}
+
+test "the first hopper to refill after a drop gets the load from the belt" with scenarios {
+  with_tool(() => {
+    ran = run_command(
+      "--bags 2 --hoppers 8 --max-over 0.5 --stuck 0 --seed 638 --send-back --trace"
+    )
+    expect ran.exit_code == 0 and ran.stderr == ""
+    expect ran.stdout == """
+         0.358 s  hopper 5 is filled with 8.1 g
+         0.366 s  hopper 1 is filled with 16.0 g
+         0.385 s  hopper 6 is filled with 16.8 g
+         0.395 s  hopper 7 is filled with 13.9 g
+         0.406 s  hopper 3 is filled with 14.9 g
+         0.440 s  hopper 4 is filled with 16.7 g
+         0.491 s  hopper 8 is filled with 16.3 g
+         0.543 s  hopper 2 is filled with 13.7 g
+         0.703 s  hopper 7 has settled
+         0.706 s  hopper 1 has settled
+         0.913 s  hopper 4 has settled
+         0.965 s  hopper 3 has settled
+         0.996 s  hopper 6 has settled
+         1.137 s  hopper 5 has settled
+         1.221 s  hopper 8 has settled
+         1.233 s  hopper 2 has settled
+         1.233 s  hopper 5 sends back 8.1 g
+         1.654 s  hopper 5 is filled with 16.8 g
+         2.181 s  hopper 5 has settled
+         2.181 s  left bagger takes 4 + 5 + 6
+         2.315 s  hopper 4 drops its load
+         2.347 s  hopper 5 drops its load
+         2.348 s  hopper 6 drops its load
+         2.348 s  left bagger seals 50.3 g: good
+         2.837 s  hopper 5 is filled with 8.1 g from the belt
+         2.874 s  hopper 4 is filled with 11.6 g
+         2.913 s  hopper 6 is filled with 16.6 g
+         3.158 s  hopper 4 has settled
+         3.353 s  hopper 5 has settled
+         3.649 s  hopper 6 has settled
+         3.649 s  right bagger takes 2 + 4 + 5 + 6
+         3.797 s  hopper 6 drops its load
+         3.801 s  hopper 2 drops its load
+         3.819 s  hopper 4 drops its load
+         3.844 s  hopper 5 drops its load
+         3.844 s  right bagger seals 50.0 g: good
+      Order complete: 2 of 2 bags of 50.0 g in 3.844 s
+
+      Good bags               2  100.3 g
+      Rejected bags           0    0.0 g
+      Stale loads discarded   0    0.0 g
+      Loads dumped            0    0.0 g
+      Fresh loads left over   4   61.1 g
+      Loads fed              11  161.4 g
+
+      Stuck gates: 0
+      Loads sent back: 1
+      Given away: 0.3 g (0.30% over the labels)
+      Lost: 0.0 g (0.00% of all fed)
+      Bag weights: 50.0 g to 50.3 g
+      Good bags a minute: 31.2
+
+      """
+  })
+}
+
+test "the belt's loads come back in the order that they were sent" with scenarios {
+  with_tool(() => {
+    ran = run_command(
+      "--bags 2 --hoppers 8 --max-over 0.2 --stuck 0 --seed 1339 --send-back --trace"
+    )
+    expect ran.exit_code == 0 and ran.stderr == ""
+    expect ran.stdout == """
+         0.302 s  hopper 7 is filled with 8.8 g
+         0.384 s  hopper 3 is filled with 13.0 g
+         0.448 s  hopper 5 is filled with 15.1 g
+         0.504 s  hopper 2 is filled with 13.0 g
+         0.511 s  hopper 4 is filled with 13.8 g
+         0.526 s  hopper 8 is filled with 15.0 g
+         0.560 s  hopper 1 is filled with 14.0 g
+         0.576 s  hopper 6 is filled with 16.7 g
+         0.651 s  hopper 7 has settled
+         0.909 s  hopper 8 has settled
+         0.987 s  hopper 2 has settled
+         1.099 s  hopper 3 has settled
+         1.244 s  hopper 5 has settled
+         1.373 s  hopper 4 has settled
+         1.436 s  hopper 6 has settled
+         1.439 s  hopper 1 has settled
+         1.439 s  hopper 7 sends back 8.8 g
+         1.862 s  hopper 7 is filled with 10.6 g
+         2.395 s  hopper 7 has settled
+         2.395 s  hopper 3 sends back 13.0 g
+         2.928 s  hopper 3 is filled with 8.1 g
+         3.420 s  hopper 3 has settled
+         3.420 s  left bagger takes 2 + 3 + 4 + 5
+         3.548 s  hopper 4 drops its load
+         3.557 s  hopper 2 drops its load
+         3.569 s  hopper 5 drops its load
+         3.602 s  hopper 3 drops its load
+         3.602 s  left bagger seals 50.0 g: good
+         3.886 s  hopper 2 is filled with 8.8 g from the belt
+         3.925 s  hopper 3 is filled with 13.0 g from the belt
+         3.958 s  hopper 4 is filled with 13.8 g
+         4.009 s  hopper 5 is filled with 8.5 g
+         4.553 s  hopper 3 has settled
+         4.592 s  hopper 2 has settled
+         4.592 s  right bagger takes 1 + 2 + 6 + 7
+         4.717 s  hopper 2 drops its load
+         4.717 s  hopper 6 drops its load
+         4.733 s  hopper 7 drops its load
+         4.736 s  hopper 1 drops its load
+         4.736 s  right bagger seals 50.1 g: good
+      Order complete: 2 of 2 bags of 50.0 g in 4.736 s
+
+      Good bags               2  100.1 g
+      Rejected bags           0    0.0 g
+      Stale loads discarded   0    0.0 g
+      Loads dumped            0    0.0 g
+      Fresh loads left over   4   50.3 g
+      Loads fed              12  150.4 g
+
+      Stuck gates: 0
+      Loads sent back: 2
+      Given away: 0.1 g (0.10% over the labels)
+      Lost: 0.0 g (0.00% of all fed)
+      Bag weights: 50.0 g to 50.1 g
+      Good bags a minute: 25.3
+
+      """
+  })
+}
+
+test "loads that are sent back aren't lost, or fed twice" with scenarios {
+  with_tool(() => {
+    ran = run_command(
+      "--bags 6 --hoppers 8 --max-over 0.5 --stuck 10 --max-wait 1h --seed 1161 --send-back"
+    )
+    expect ran.exit_code == 0 and ran.stderr == ""
+    expect ran.stdout == """
+      Order complete: 6 of 6 bags of 50.0 g in 12.576 s
+
+      Good bags               6  300.5 g
+      Rejected bags           1   27.9 g
+      Stale loads discarded   0    0.0 g
+      Loads dumped            0    0.0 g
+      Fresh loads left over   4   49.7 g
+      Loads fed              30  378.1 g
+
+      Stuck gates: 2
+      Loads sent back: 3
+      Given away: 0.5 g (0.17% over the labels)
+      Lost: 27.9 g (7.38% of all fed)
+      Bag weights: 50.0 g to 50.4 g
+      Good bags a minute: 28.6
+
+      """
+  })
+}
+
+test "the belt adds a line to the report, even if nothing is sent back" with scenarios {
+  with_tool(() => {
+    ran = run_command("--max-over 20 --send-back")
+    expect ran.exit_code == 0 and ran.stderr == ""
+    expect ran.stdout == """
+      Order complete: 200 of 200 bags of 50.0 g in 125.596 s
+
+      Good bags              200  10,038.8 g
+      Rejected bags            0       0.0 g
+      Stale loads discarded    0       0.0 g
+      Loads dumped             0       0.0 g
+      Fresh loads left over   10     128.2 g
+      Loads fed              811  10,167.0 g
+
+      Stuck gates: 3
+      Loads sent back: 0
+      Given away: 38.8 g (0.39% over the labels)
+      Lost: 0.0 g (0.00% of all fed)
+      Bag weights: 50.0 g to 58.1 g
+      Good bags a minute: 95.5
+
+      """
+  })
+}
+
+test "the same order dumps its loads without the belt" with scenarios {
+  with_tool(() => {
+    ran = run_command("--bags 6 --hoppers 8 --max-over 0.5 --stuck 10 --max-wait 1h --seed 1161")
+    expect ran.exit_code == 0 and ran.stderr == ""
+    expect ran.stdout == """
+      Order complete: 6 of 6 bags of 50.0 g in 17.533 s
+
+      Good bags               6  300.3 g
+      Rejected bags           2   61.0 g
+      Stale loads discarded   0    0.0 g
+      Loads dumped            5   69.5 g
+      Fresh loads left over   7  100.5 g
+      Loads fed              41  531.3 g
+
+      Stuck gates: 4
+      Given away: 0.3 g (0.10% over the labels)
+      Lost: 130.5 g (24.56% of all fed)
+      Bag weights: 50.0 g to 50.2 g
+      Good bags a minute: 20.5
+
+      """
+  })
+}
+
+test "the belt is refused without an upper weight" with scenarios {
+  with_tool(() => {
+    ran = run_command("--send-back")
+    expect ran.exit_code == 2 and ran.stdout == "" and ran.stderr.contains("--max-over")
+  })
+}

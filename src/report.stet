@@ -20,12 +20,17 @@ pub fn summary(order: Order, outcome: Outcome) -> Text {
   rows.push(tally_row("Fresh loads left over", books.left_over))
   rows.push(tally_row("Loads fed", books.fed))
 
+  var counts = "Stuck gates: {books.stuck_gates.with_commas()}"
+  if order.send_back {
+    counts.add("\nLoads sent back: {books.sent_back.with_commas()}")
+  }
+
   lines = unicode.format_table(rows, [:left, :right, :right])
   """
     {heading(order, outcome)}
 
     {lines}
-    Stuck gates: {books.stuck_gates.with_commas()}
+    {counts}
     {giveaway_line(order, books.good)}
     {loss_line(books)}
     Bag weights: {weight_range(books.good_weights)}

@@ -42,6 +42,14 @@ test "dumped loads have a row after the stale ones, and are lost" {
   expect text.contains("Lost: 35.0 g (70.00% of all fed)\n")
 }
 
+test "trips onto the belt are counted after the stuck gates, and aren't lost" {
+  load = Tally { count: 1, weight: 15.0 }
+  books = Books { fed: load, left_over: load, sent_back: 1234 }
+  belted = Order { ..order, max_over: 0.0, send_back: true }
+  text = summary(belted, Outcome { ending: :interrupted, books, elapsed: 9s })
+  expect text.contains("Stuck gates: 0\nLoads sent back: 1,234\nGiven away: 0.0 g\nLost: 0.0 g")
+}
+
 test "a line that's stopped before anything happens" {
   text = summary(order, Outcome { ending: :interrupted, books: Books {}, elapsed: 0s })
   expect text.lines().last_items(3)

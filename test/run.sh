@@ -32,6 +32,7 @@ expect_text err --hoppers
 expect_exit 0 "$PROGRAM" --help
 expect_text out usage
 expect_text out '--max-over GRAMS'
+expect_text out --send-back
 
 # A signal stops a line that's running flat out, and there's still a report.
 expect_exit 143 timeout --preserve-status 2 "$PROGRAM" --bags 1000000000
@@ -54,3 +55,7 @@ expect_text out 'Order complete: 1,000 of 1,000 bags'
 expect_exit 0 "$PROGRAM" --bags 50 --hoppers 32 --label 100000 --max-over 0 --max-wait 6s
 expect_text out 'Order complete: 50 of 50 bags'
 expect_text out 'Bag weights: 100,000.0 g to 100,000.0 g'
+
+# With a fit this tight, loads go onto the belt faster than they come off, so it keeps growing.
+expect_exit 0 "$PROGRAM" --bags 20000 --hoppers 8 --label 500 --max-over 0 --send-back
+expect_text out 'Order complete: 20,000 of 20,000 bags'
