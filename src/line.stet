@@ -75,6 +75,7 @@ pub fn run(setup: Setup) -> Outcome {
   claim never uses Machine.settle except [let_settle]
   claim never uses let_settle except [run_hopper]
   claim never uses Machine.fill except [run_hopper]
+  claim never uses Machine.fill_from_belt except [run_hopper]
   claim never uses Machine.unjam except [run_hopper]
   claim never uses Machine.discard_if_stale except [run_hopper]
   claim never uses Machine.dump except [dump_if_blocked]
@@ -136,6 +137,7 @@ fn run_hopper(turn: Turn, hopper: Size, setup: Setup) {
 
   // A task only disturbs and settles its own hopper.
   claim before Machine.fill(filled, _) { filled == hopper }
+  claim before Machine.fill_from_belt(filled) { filled == hopper }
   claim before Machine.unjam(freed) { freed == hopper }
   claim before let_settle(_, settling, _) { settling == hopper }
 
@@ -181,7 +183,9 @@ fn run_hopper(turn: Turn, hopper: Size, setup: Setup) {
 
 fn let_settle(turn: Turn, hopper: Size, edit mechanism: Mechanism) {
   // However the scale was disturbed, it's left alone for the whole of its settling time.
-  claim Machine.fill never called and Machine.unjam never called
+  claim Machine.fill never called
+    and Machine.fill_from_belt never called
+    and Machine.unjam never called
   claim before Machine.settle(settled) {
     settled == hopper and last Turn.sleep(_, rest) returned _ and 250ms <= rest <= 900ms
   }

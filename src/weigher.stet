@@ -81,6 +81,13 @@ pub type Weigher {
       + in_bag(@bags[1])
       + @belt.items().sum(load => load.weight.units)
 
+  // With the belt nothing is dumped, and without it nothing is sent back.
+  claim if @order.send_back {
+    @books.dumped == Tally {}
+  } else {
+    @belt.items().size == 0 and @books.sent_back == 0
+  }
+
   // The order isn't exceeded, even if every open bag turns out good.
   claim @books.good.count + one_if_open(@bags[0]) + one_if_open(@bags[1]) <= @order.bags
 
@@ -113,8 +120,20 @@ pub type Weigher {
   // The rest of the books only change in the steps that say by how much.
   claim every method except [fill] { @books.fed == old @books.fed }
   claim every method except [discard_if_stale, drain] { @books.stale == old @books.stale }
-  claim every method except [dump] { @books.dumped == old @books.dumped }
+  claim every method except [dump] {
+    @books.dumped == old @books.dumped and @books.sent_back == old @books.sent_back
+  }
   claim every method except [drain] { @books.left_over == old @books.left_over }
+
+  // The same goes for the belt.
+  claim every method except [dump, fill_from_belt, drain] { @belt.items() == old @belt.items() }
+
+  // Old product never passes for new: every load that wasn't just fed has the date that it had.
+  claim every method except [fill] {
+    every load: Load {
+      if holds(self, load) { holds(old self, load) }
+    }
+  }
 
   // Only `settle` marks a hopper as settled, and only `promise` sets one aside.
   claim every method except [settle] {
@@ -172,6 +191,13 @@ spec fn loads_in(bag: Bag?) -> [Load] {
 
 spec fn in_bag(bag: Bag?) -> Int { loads_in(bag).sum(load => load.weight.units) }
 
+spec fn holds(weigher: Weigher, load: Load) -> Bool {
+  (any hopper in weigher.hoppers { held_by(hopper).has(load) })
+    or loads_in(weigher.bags[0]).has(load)
+    or loads_in(weigher.bags[1]).has(load)
+    or weigher.belt.items().has(load)
+}
+
 spec fn one_if_open(bag: Bag?) -> Int {
   if bag is none { 0 } else { 1 }
 }
@@ -216,6 +242,14 @@ pub fn Weigher.fill(edit self, hopper: Size, load: Load) {
 // Moves the load that was sent back first into the hopper, and returns it, if the belt has any.
 pub fn Weigher.fill_from_belt(edit self, hopper: Size) -> Load? {
   require @hoppers[hopper] is :empty
+  claim result == (old @belt.items()).first()
+  claim if result is some(first) {
+    @hoppers[hopper] == :settling(first)
+      and others_are_unchanged(old @hoppers, @hoppers, hopper)
+      and [first] + @belt.items() == old @belt.items()
+  } else {
+    self == old self
+  }
 
   load = try @belt.pop_front()
   @hoppers[hopper] = :settling(load)
