@@ -1,6 +1,6 @@
 # Weigh Out the Chip Order
 
-Fills an order of snack bags on a simulated weigher. Many small hoppers refill and settle at the same time, while two baggers each look for a few whose weights add up to just over the label. A bagger may wait a moment for a better combination, uses aging product first, and tops up a bag that a stuck gate left short. Bags can be given an upper weight too.
+Fills an order of snack bags on a simulated weigher. Many small hoppers refill and settle at the same time, while two baggers each look for a few whose weights add up to just over the label. A bagger may wait a moment for a better combination, uses aging product first, and tops up a bag that a stuck gate left short. Bags can be given an upper weight too, with a return belt for the loads that don't fit.
 
 ## Running it
 
@@ -28,6 +28,7 @@ Time is simulated, so that takes an instant, and the same options always give th
     tmp/main --patience 0s                  # never wait: quicker, but more is given away
     tmp/main --stuck 20 --max-wait 5s       # a bad day
     tmp/main --max-over 1                   # no bag above 51.0 g
+    tmp/main --max-over 1 --send-back       # and loads that don't fit go round again
     tmp/main --bags 10 --trace --speed 1    # watch it in real time
 
 `--help` lists all of the options. The exit code is 0 for a complete order, 1 if the line gave up, 2 for a wrong option and 3 if the report or the trace couldn't be written. Ctrl-C stops the line, and reports what was made. The program then ends by that signal. If the trace's reader leaves, as `| head` does, it ends quietly with 141.
@@ -41,16 +42,24 @@ The report's last three lines show what that costs. Lost is the rejected bags, s
 |-|-|-|-|-|
 | No upper weight | 3.38% | 0.35% | 65.8 g | 73.2 |
 | `--max-over 1` | 0.51% | 4.16% | 51.0 g | 53.4 |
+| `--max-over 1 --send-back` | 0.55% | 3.25% | 51.0 g | 48.5 |
+
+## The return belt
+`--send-back` needs `--max-over`, and puts each load that would be dumped onto a belt instead. A hopper that has just dropped its load into a bag refills with the load that was put there first, and any other hopper gets new product. `Loads fed` counts only new product, and `Loads sent back` counts each trip onto the belt. What's on the belt at the end is cleared out with the rest.
+
+A load goes on aging as it goes round, so `--max-wait` counts from its first hopper. One that's too old when it comes back settles, and is then discarded as stale. So the belt doesn't save all that would have been dumped: in the table above it saves about 10 kg, where 25 kg was dumped. If hardly anything fits, loads go onto the belt faster than they come off. Nearly all of them then go stale, and the run's memory grows by up to about 32 bytes for each.
 
 ## What's proved
 Product only moves through src/weigher.stet. Whatever order the hoppers and baggers act in:
 - A bag is accepted exactly when it's up to its label, it's within its upper weight if it has one, and nothing in it has waited beyond the limit.
 - Only a hopper that's marked as settled and free can be promised, and a promise never passes to another bag. A bag only gets product from a hopper that was promised to it.
 - When a settled, free hopper is checked, its load is discarded and counted exactly if it has waited beyond the limit.
-- Only a settled load that's promised to no bag can be dumped. It leaves its hopper, and is counted once, as dumped.
+- Only a settled load that's promised to no bag can be dumped or sent back, and it leaves its hopper. Without `--send-back` it's counted once, as dumped, and the belt stays empty. With it, the load joins the end of the belt, the trip is counted, and nothing is ever counted as dumped.
+- Loads come off the belt whole, in the order that they went on. They aren't counted as fed again, and have to settle again.
+- A load keeps the date that it was fed with, so going round never makes it any fresher.
 - The books have the weights of the lightest and the heaviest good bag.
-- All that was fed is in a hopper, an open bag or the books, to the tenth of a gram. Once the machine is cleared, it's all in the books.
-- Each load that's cleared out is counted once, by number and by weight: as stale if it's beyond the limit, or else as left over.
+- All that was fed is in a hopper, in an open bag, on the belt or in the books, to the tenth of a gram, however often a load goes round. Once the machine is cleared, it's all in the books.
+- Each load that's cleared out, even from the belt, is counted once, by number and by weight: as stale if it's beyond the limit, or else as left over.
 - There are never more good bags than were ordered, and the order isn't complete with fewer.
 
 For a bagger's choice:
@@ -63,10 +72,10 @@ For a bagger's choice:
 For the rest of the line:
 - A hopper is only marked as settled by a task that runs that hopper, after it has slept for a full 250 to 900 ms, whether the hopper was just filled or just freed. That each hopper has just one task is only tested.
 - Loads are dated, checked and cleared out, and bags are sealed, by the line's clock, which never runs backward.
-- A load is only dumped after a check has found that no hopper is filling, settling or promised, and that neither bag holds any product. That nothing fits just then, and that a dump is never late, is only tested.
+- A load is only dumped or sent back after a check has found that no hopper is filling, settling or promised, and that neither bag holds any product. That nothing fits just then, and that a dump is never late, is only tested.
 - A run's books are read after the clear-out, and it's called complete exactly when the Weigher says so.
 - A drawn load is 16% to 34% of the label, rounded up to a tenth of a gram.
-- The number of bags, the label, `--max-wait` and `--max-over` go unchanged from the parsed options into the line's setup, and from there into the Weigher.
+- The number of bags, the label, `--max-wait`, `--max-over` and `--send-back` go unchanged from the parsed options into the line's setup, and from there into the Weigher.
 
 ## What's checked at run time
 A step that's out of turn, such as filling a full hopper or sealing a bag that still expects a load, stops the program.
@@ -75,7 +84,8 @@ A step that's out of turn, such as filling a full hopper or sealing a bag that s
 src/audit.tests replays whole runs against SPEC.md and NOTES.md, with books, times and a search of its own. It checks:
 - That each hopper fills, settles, drops and is freed in the times that NOTES.md gives, and that stale loads go promptly.
 - That each choice in a run is the lightest on offer that fits at that moment, with the oldest aging load that can be used, if there is one.
-- That a load is dumped exactly when it should be, that it's the right one, and that its hopper refills.
+- That a load is dumped or sent back exactly when it should be, that it's the right one, and that its hopper refills.
+- That a hopper refills from the belt exactly when it has just dropped its load into a bag and the belt isn't empty.
 - That a bagger waits exactly when it should: to form a bag, to stand by, for a better combination or for a top-up.
 - That a short bag is rejected when its time is up, and no sooner.
 - That the line gives up exactly when a check finds no new good bag, and that the books match the events.
@@ -90,7 +100,7 @@ Other tests cover:
 ## The code
 | File in src/ | What it has |
 |-|-|
-| weigher.stet | The hoppers, the open bags, the books and the rules |
+| weigher.stet | The hoppers, the open bags, the belt, the books and the rules |
 | combination.stet, policy.stet | Which hoppers to open, whether to wait, and which load to dump |
 | proofs/policy.stet | Lemmas for the proof of a bagger's choice |
 | line.stet | A task for each hopper and each bagger, and a watchdog |
