@@ -50,32 +50,38 @@ The report's last three lines show what that costs. Lost is the rejected bags, s
 A load goes on aging as it goes round, so `--max-wait` counts from its first hopper. One that's too old when it comes back settles, and is then discarded as stale. So the belt doesn't save all that would have been dumped: in the table above it saves about 10 kg, where 25 kg was dumped. If hardly anything fits, loads go onto the belt faster than they come off. Nearly all of them then go stale, and the run's memory grows by up to about 32 bytes for each.
 
 ## What's proved
-Product only moves through src/weigher.stet. Whatever order the hoppers and baggers act in:
+Product only moves through the *Weigher* (src/weigher.stet), which holds the hoppers, the open bags, the belt and the *books*: the totals behind the report. Whatever order the hoppers and baggers act in:
 - A bag is accepted exactly when it's up to its label, it's within its upper weight if it has one, and nothing in it has waited beyond the limit.
-- Only a hopper that's marked as settled and free can be promised, and a promise never passes to another bag. A bag only gets product from a hopper that was promised to it.
-- When a settled, free hopper is checked, its load is discarded and counted exactly if it has waited beyond the limit.
+- Only a hopper that's settled and free can be promised to a bag, and a promise never passes to another bag. A bag only gets product from a hopper that was promised to it.
+- When a settled, free hopper is checked, its load is discarded and counted if it has waited beyond the limit, and is kept otherwise.
 - Only a settled load that's promised to no bag can be dumped or sent back, and it leaves its hopper. Without `--send-back` it's counted once, as dumped, and the belt stays empty. With it, the load joins the end of the belt, the trip is counted, and nothing is ever counted as dumped.
 - Loads come off the belt whole, in the order that they went on. They aren't counted as fed again, and have to settle again.
-- A load keeps the date that it was fed with, so going round never makes it any fresher.
+- A load's age counts from when it was first fed, so going round never makes it any fresher.
 - The books have the weights of the lightest and the heaviest good bag.
 - All that was fed is in a hopper, in an open bag, on the belt or in the books, to the tenth of a gram, however often a load goes round. Once the machine is cleared, it's all in the books.
 - Each load that's cleared out, even from the belt, is counted once, by number and by weight: as stale if it's beyond the limit, or else as left over.
 - There are never more good bags than were ordered, and the order isn't complete with fewer.
 
 For a bagger's choice:
-- The hoppers on offer are just those that are settled, free and still fresh at the time that's asked about.
-- The choice is a combination of the offers that fits: it makes up what the bag lacks, and gives away no more than any `--max-over`. There's a choice whenever any combination fits.
-- If any aging load is in a combination that fits, the choice has the oldest such load, and is the lightest that does. If several are equally old, that holds for one of them. Otherwise it's the lightest of all.
-- A load is picked for dumping exactly when the offers weigh at least the label. It's the oldest, from the lowest-numbered hopper in a tie.
-- These proofs stop at src/line.stet, which works out the times for "fresh" and "aging", and passes on the offers, the label and the upper weight. That part is only tested.
+- The loads *on offer* are just those that are settled, free and will still be fresh when the bag is due to be sealed.
+- The choice is a combination of them that fits: it makes up what the bag lacks, and gives away no more than any `--max-over`. There's a choice whenever any combination fits.
+- The choice is the lightest that fits, unless an *aging* load, one that's about halfway to the limit or more, can be used. It's then the lightest with the oldest such load, or with one of the oldest in a tie.
 
 For the rest of the line:
-- A hopper is only marked as settled by a task that runs that hopper, after it has slept for a full 250 to 900 ms, whether the hopper was just filled or just freed. That each hopper has just one task is only tested.
-- Loads are dated, checked and cleared out, and bags are sealed, by the line's clock, which never runs backward.
-- A load is only dumped or sent back after a check has found that no hopper is filling, settling or promised, and that neither bag holds any product. That nothing fits just then, and that a dump is never late, is only tested.
-- A run's books are read after the clear-out, and it's called complete exactly when the Weigher says so.
-- A drawn load is 16% to 34% of the label, rounded up to a tenth of a gram.
-- The number of bags, the label, `--max-wait`, `--max-over` and `--send-back` go unchanged from the parsed options into the line's setup, and from there into the Weigher.
+- A hopper is only marked as settled after a rest of at least 250 ms, whether it was just filled or just freed.
+- A load is only dumped or sent back after a check has found that no hopper is filling, settling or promised, that neither bag holds any product, and that the loads on offer weigh at least the label. It's the oldest on offer, from the lowest-numbered hopper in a tie.
+- Loads are dated, checked and cleared out, and bags are judged, by the latest reading of the line's clock, which never runs backward.
+- A run's books are read after the clear-out, and the run ends as complete exactly when all of its bags are made.
+- A new load is drawn at 16% to 34% of the label, rounded up to a tenth of a gram.
+- The line's setup has the number of bags, the label, `--max-wait`, `--max-over` and `--send-back` as they were parsed, and the Weigher gets them unchanged from the setup that the line is run with.
+
+The code that joins these parts is only tested. So tests, and not proofs, show that:
+- The command runs the line with that setup, and the report and the exit code match the run.
+- No time passes between reading the clock and using that reading. The rules on stale product rest on this.
+- The line passes on the right offers, label and upper weight, and works out the right times for sealing and aging.
+- A bagger opens the hoppers that were chosen, and a hopper is filled with the weight that was drawn.
+- A load is only dumped or sent back when nothing fits, and never late.
+- Each hopper is run by just one task.
 
 ## What's checked at run time
 A step that's out of turn, such as filling a full hopper or sealing a bag that still expects a load, stops the program.
