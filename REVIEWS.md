@@ -28,3 +28,20 @@ In a scratch copy, these five slips were made together, and all 86 claims still 
 - A bagger opens only the first two of the hoppers that were chosen.
 - Loads are drawn for a 50 g label, whatever the order's is.
 - A line that gave up exits with 0.
+
+## 2027-01-09, of 8ab4185 (a second look at the same code)
+No bug was found. This review looked where the one above didn't.
+
+### What was tried
+- **The ticket's rule that nothing changes without `--send-back`.** For 600 random sets of options, the trace, the report and the exit code match a build from before the belt (3b6f6f3), with and without `--max-over`. Without it, they also match one from before the upper weight (a3dc838), but for the three added lines. Two large orders are no slower than before the belt: 1.59 s against 1.62 s, and 0.74 s against 0.75 s.
+- **Runs that should agree,** for the same 600. `--trace`, `--speed` and having just one core don't change a run. Nor does an upper weight that no bag can reach. A run with the belt follows the one that dumps, until the first load comes off the belt.
+- **Short and fractional limits.** 1,500 traces were replayed against the rules on weight, settling, promises, freshness, the belt's order and the books. They had limits from 640 ms, many with a fraction of a millisecond, labels from 0.1 g and up to 97% stuck gates. 151 sent loads back. All held.
+- **Where the output goes.** A 3 MB trace arrives whole through a terminal, a socket, a non-blocking pipe, a pipe that's left unread for 130 s, and repeated pauses. A file that can't take it all gives exit code 3, even if just the last byte is lost. Under `--speed 1`, a pipe gets each line within 3 ms. Ctrl-C at a terminal gives a report, and closing the terminal ends the run.
+- **Long and slow runs.** 5 million bags take 39 s and under 2 MB, and the rows add up. Of 54 orders of 200 bags on 24 or 32 hoppers, with labels up to 25 kg, the slowest takes 4.4 s.
+- **Seeds and spellings.** Neighboring, negative and extreme seeds give each hopper loads of its own. Values such as `1,000`, `50,5`, `5%`, `--max-wait 20` and `--send-back=false` are refused, and not misread.
+
+### For the owner to decide
+1. **Should fresh loads that are still on the belt at the end count as lost?** `--hoppers 8 --label 200 --max-over 0.2 --max-wait 1h` reports 51.12% lost. With `--send-back` it reports 1.47%, but clears out 185 loads, which are 10 kg and a fifth of all that was fed. That follows NOTES.md, and the row for leftovers shows them. But fresh leftovers were left out of `Lost` when they could only be what the hoppers and bags held. Now that line can flatter the belt, when the limit is long.
+2. **Should a reader who leaves just before the report always end the program quietly?** `--bags 5 --trace | head` ended with exit code 3 and `weigh: the report was lost` in 8 of 200 runs. The rest ended quietly, with 141 or 0. README.md gives both 141 for `| head` and 3 for a lost report, and with a short trace it's a matter of timing. With 200 bags it was always 141.
+
+README.md's figure for the belt's memory is also low. It says up to about 32 bytes a load, but `--bags 67000 --hoppers 8 --label 500 --max-over 0 --send-back` peaks at 107 MB for 2.4 million trips, which is 45 bytes each.
