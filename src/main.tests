@@ -647,3 +647,338 @@ test "the belt is refused without an upper weight" with scenarios {
     expect ran.exit_code == 2 and ran.stdout == "" and ran.stderr.contains("--max-over")
   })
 }
+
+test "the belt discards its stale loads, and the hopper gets the first fresh one" with scenarios {
+  with_tool(() => {
+    ran = run_command(
+      "--bags 2 --hoppers 8 --max-over 0.2 --stuck 0 --send-back --trace --max-wait 5s --seed 2069"
+    )
+    expect ran.exit_code == 0 and ran.stderr == ""
+    expect ran.stdout == """
+         0.325 s  hopper 1 is filled with 16.8 g
+         0.363 s  hopper 7 is filled with 16.9 g
+         0.421 s  hopper 8 is filled with 9.0 g
+         0.460 s  hopper 4 is filled with 9.7 g
+         0.562 s  hopper 3 is filled with 13.3 g
+         0.574 s  hopper 5 is filled with 11.5 g
+         0.593 s  hopper 6 is filled with 9.8 g
+         0.594 s  hopper 2 is filled with 11.7 g
+         0.790 s  hopper 7 has settled
+         0.806 s  hopper 4 has settled
+         0.849 s  hopper 5 has settled
+         0.879 s  hopper 1 has settled
+         0.895 s  hopper 6 has settled
+         1.157 s  hopper 8 has settled
+         1.363 s  hopper 3 has settled
+         1.376 s  hopper 2 has settled
+         1.376 s  hopper 1 sends back 16.8 g
+         1.728 s  hopper 1 is filled with 10.7 g
+         2.124 s  hopper 1 has settled
+         2.124 s  hopper 7 sends back 16.9 g
+         2.430 s  hopper 7 is filled with 9.4 g
+         3.021 s  hopper 7 has settled
+         3.021 s  hopper 8 sends back 9.0 g
+         3.485 s  hopper 8 is filled with 11.3 g
+         4.142 s  hopper 8 has settled
+         4.142 s  hopper 4 sends back 9.7 g
+         4.517 s  hopper 4 is filled with 15.3 g
+         4.932 s  hopper 4 has settled
+         4.932 s  left bagger takes 2 + 3 + 4 + 6
+         5.069 s  hopper 2 drops its load
+         5.090 s  hopper 6 drops its load
+         5.116 s  hopper 4 drops its load
+         5.123 s  hopper 3 drops its load
+         5.123 s  left bagger seals 50.1 g: good
+         5.441 s  the belt discards 16.8 g as stale
+         5.441 s  the belt discards 16.9 g as stale
+         5.441 s  the belt discards 9.0 g as stale
+         5.441 s  hopper 6 is filled with 9.7 g from the belt
+         5.477 s  hopper 3 is filled with 10.3 g
+         5.482 s  hopper 4 is filled with 8.6 g
+         5.575 s  hopper 5 discards 11.5 g as stale
+         5.599 s  hopper 2 is filled with 10.6 g
+         5.843 s  hopper 6 has settled
+         5.843 s  hopper 6 discards 9.7 g as stale
+         5.923 s  hopper 3 has settled
+         6.063 s  hopper 5 is filled with 14.7 g
+         6.291 s  hopper 2 has settled
+         6.296 s  hopper 6 is filled with 8.9 g
+         6.336 s  hopper 4 has settled
+         6.336 s  right bagger takes 2 + 3 + 4 + 7 + 8
+         6.457 s  hopper 5 has settled
+         6.459 s  hopper 2 drops its load
+         6.463 s  hopper 8 drops its load
+         6.473 s  hopper 3 drops its load
+         6.488 s  hopper 4 drops its load
+         6.515 s  hopper 7 drops its load
+         6.515 s  right bagger seals 50.2 g: good
+      Order complete: 2 of 2 bags of 50.0 g in 6.515 s
+
+      Good bags               2  100.3 g
+      Rejected bags           0    0.0 g
+      Stale loads discarded   5   63.9 g
+      Loads dumped            0    0.0 g
+      Fresh loads left over   3   34.3 g
+      Loads fed              17  198.5 g
+
+      Stuck gates: 0
+      Loads sent back: 4
+      Given away: 0.3 g (0.30% over the labels)
+      Lost: 63.9 g (32.19% of all fed)
+      Bag weights: 50.1 g to 50.2 g
+      Good bags a minute: 18.4
+
+      """
+  })
+}
+
+test "a hopper gets new product if all that's on the belt is stale" with scenarios {
+  with_tool(() => {
+    ran = run_command(
+      "--bags 2 --hoppers 8 --max-over 0.2 --stuck 0 --send-back --trace --max-wait 3s --seed 204"
+    )
+    expect ran.exit_code == 0 and ran.stderr == ""
+    expect ran.stdout == """
+         0.329 s  hopper 5 is filled with 14.8 g
+         0.375 s  hopper 1 is filled with 15.5 g
+         0.437 s  hopper 8 is filled with 13.5 g
+         0.459 s  hopper 6 is filled with 15.7 g
+         0.465 s  hopper 4 is filled with 17.0 g
+         0.537 s  hopper 2 is filled with 14.2 g
+         0.538 s  hopper 3 is filled with 9.1 g
+         0.589 s  hopper 7 is filled with 16.4 g
+         0.678 s  hopper 5 has settled
+         0.762 s  hopper 1 has settled
+         0.999 s  hopper 4 has settled
+         1.015 s  hopper 8 has settled
+         1.133 s  hopper 7 has settled
+         1.160 s  hopper 6 has settled
+         1.257 s  hopper 3 has settled
+         1.385 s  hopper 2 has settled
+         1.385 s  hopper 5 sends back 14.8 g
+         1.772 s  hopper 5 is filled with 10.7 g
+         2.244 s  hopper 5 has settled
+         2.244 s  hopper 1 sends back 15.5 g
+         2.669 s  hopper 1 is filled with 8.7 g
+         2.927 s  hopper 1 has settled
+         2.927 s  left bagger takes 1 + 2 + 5 + 7
+         3.062 s  hopper 2 drops its load
+         3.075 s  hopper 7 drops its load
+         3.081 s  hopper 5 drops its load
+         3.118 s  hopper 1 drops its load
+         3.118 s  left bagger seals 50.0 g: good
+         3.376 s  the belt discards 14.8 g as stale
+         3.376 s  the belt discards 15.5 g as stale
+         3.376 s  hopper 2 is filled with 9.0 g
+         3.438 s  hopper 8 discards 13.5 g as stale
+         3.441 s  hopper 7 is filled with 17.0 g
+         3.460 s  hopper 6 discards 15.7 g as stale
+         3.466 s  hopper 4 discards 17.0 g as stale
+         3.467 s  hopper 5 is filled with 12.8 g
+         3.539 s  hopper 3 discards 9.1 g as stale
+         3.569 s  hopper 1 is filled with 16.8 g
+         3.813 s  hopper 4 is filled with 11.6 g
+         3.859 s  hopper 2 has settled
+         3.860 s  hopper 7 has settled
+         3.926 s  hopper 3 is filled with 15.2 g
+         3.944 s  hopper 5 has settled
+         3.960 s  hopper 6 is filled with 10.2 g
+         4.027 s  hopper 8 is filled with 8.6 g
+         4.286 s  hopper 8 has settled
+         4.409 s  hopper 1 has settled
+         4.477 s  hopper 4 has settled
+         4.477 s  right bagger takes 1 + 2 + 4 + 5
+         4.530 s  hopper 6 has settled
+         4.597 s  hopper 2 drops its load
+         4.605 s  hopper 3 has settled
+         4.614 s  hopper 5 drops its load
+         4.654 s  hopper 4 drops its load
+         4.658 s  hopper 1 drops its load
+         4.658 s  right bagger seals 50.2 g: good
+      Order complete: 2 of 2 bags of 50.0 g in 4.658 s
+
+      Good bags               2  100.2 g
+      Rejected bags           0    0.0 g
+      Stale loads discarded   6   85.6 g
+      Loads dumped            0    0.0 g
+      Fresh loads left over   4   51.0 g
+      Loads fed              18  236.8 g
+
+      Stuck gates: 0
+      Loads sent back: 2
+      Given away: 0.2 g (0.20% over the labels)
+      Lost: 85.6 g (36.15% of all fed)
+      Bag weights: 50.0 g to 50.2 g
+      Good bags a minute: 25.8
+
+      """
+  })
+}
+
+test "a load comes off the belt at exactly the limit" with scenarios {
+  with_tool(() => {
+    ran = run_command(
+      "--bags 2 --hoppers 8 --max-over 0.2 --stuck 0 --send-back --trace --max-wait 4s --seed 4980"
+    )
+    expect ran.exit_code == 0 and ran.stderr == ""
+    expect ran.stdout == """
+         0.372 s  hopper 6 is filled with 14.5 g
+         0.382 s  hopper 3 is filled with 11.0 g
+         0.423 s  hopper 8 is filled with 14.3 g
+         0.475 s  hopper 1 is filled with 15.7 g
+         0.481 s  hopper 2 is filled with 15.3 g
+         0.531 s  hopper 4 is filled with 14.3 g
+         0.544 s  hopper 5 is filled with 14.3 g
+         0.579 s  hopper 7 is filled with 15.7 g
+         0.746 s  hopper 6 has settled
+         0.842 s  hopper 5 has settled
+         0.908 s  hopper 8 has settled
+         1.022 s  hopper 7 has settled
+         1.028 s  hopper 3 has settled
+         1.052 s  hopper 2 has settled
+         1.141 s  hopper 1 has settled
+         1.230 s  hopper 4 has settled
+         1.230 s  hopper 6 sends back 14.5 g
+         1.587 s  hopper 6 is filled with 11.4 g
+         2.168 s  hopper 6 has settled
+         2.168 s  hopper 3 sends back 11.0 g
+         2.643 s  hopper 3 is filled with 13.0 g
+         2.924 s  hopper 3 has settled
+         2.924 s  hopper 8 sends back 14.3 g
+         3.396 s  hopper 8 is filled with 11.4 g
+         3.781 s  hopper 8 has settled
+         3.781 s  left bagger takes 3 + 4 + 6 + 8
+         3.926 s  hopper 3 drops its load
+         3.955 s  hopper 4 drops its load
+         3.966 s  hopper 6 drops its load
+         3.976 s  hopper 8 drops its load
+         3.976 s  left bagger seals 50.1 g: good
+         4.230 s  hopper 3 is filled with 14.5 g from the belt
+         4.353 s  hopper 6 is filled with 11.0 g from the belt
+         4.423 s  hopper 8 is filled with 14.3 g from the belt
+         4.476 s  hopper 1 discards 15.7 g as stale
+         4.482 s  hopper 2 discards 15.3 g as stale
+         4.545 s  hopper 5 discards 14.3 g as stale
+         4.552 s  hopper 4 is filled with 15.7 g
+         4.580 s  hopper 7 discards 15.7 g as stale
+         4.718 s  hopper 3 has settled
+         4.718 s  hopper 3 discards 14.5 g as stale
+         4.939 s  hopper 2 is filled with 11.5 g
+         4.950 s  hopper 5 is filled with 14.5 g
+         4.974 s  hopper 7 is filled with 15.5 g
+         4.990 s  hopper 6 has settled
+         4.990 s  hopper 6 discards 11.0 g as stale
+         5.047 s  hopper 1 is filled with 13.5 g
+         5.113 s  hopper 3 is filled with 9.8 g
+         5.223 s  hopper 8 has settled
+         5.223 s  hopper 8 discards 14.3 g as stale
+         5.340 s  hopper 6 is filled with 10.3 g
+         5.340 s  hopper 7 has settled
+         5.396 s  hopper 4 has settled
+         5.539 s  hopper 1 has settled
+         5.582 s  hopper 3 has settled
+         5.614 s  hopper 5 has settled
+         5.690 s  hopper 2 has settled
+         5.762 s  hopper 8 is filled with 9.0 g
+         5.882 s  hopper 6 has settled
+         5.882 s  right bagger takes 3 + 5 + 6 + 7
+         6.005 s  hopper 3 drops its load
+         6.038 s  hopper 7 drops its load
+         6.038 s  hopper 8 has settled
+         6.046 s  hopper 5 drops its load
+         6.073 s  hopper 6 drops its load
+         6.073 s  right bagger seals 50.1 g: good
+      Order complete: 2 of 2 bags of 50.0 g in 6.073 s
+
+      Good bags               2  100.2 g
+      Rejected bags           0    0.0 g
+      Stale loads discarded   7  100.8 g
+      Loads dumped            0    0.0 g
+      Fresh loads left over   4   49.7 g
+      Loads fed              19  250.7 g
+
+      Stuck gates: 0
+      Loads sent back: 3
+      Given away: 0.2 g (0.20% over the labels)
+      Lost: 100.8 g (40.21% of all fed)
+      Bag weights: 50.1 g to 50.1 g
+      Good bags a minute: 19.8
+
+      """
+  })
+}
+
+test "stale loads don't clog the belt in a long order" with scenarios {
+  with_tool(() => {
+    ran = run_command("--bags 2000 --hoppers 8 --label 200 --max-over 0.2 --send-back")
+    expect ran.exit_code == 0 and ran.stderr == ""
+    expect ran.stdout == """
+      Order complete: 2,000 of 2,000 bags of 200.0 g in 12054.933 s
+
+      Good bags               2,000  400,192.0 g
+      Rejected bags              77   11,749.5 g
+      Stale loads discarded   4,580  235,705.3 g
+      Loads dumped                0        0.0 g
+      Fresh loads left over       6      284.5 g
+      Loads fed              12,965  647,931.3 g
+
+      Stuck gates: 80
+      Loads sent back: 8,419
+      Given away: 192.0 g (0.05% over the labels)
+      Lost: 247,454.8 g (38.19% of all fed)
+      Bag weights: 200.0 g to 200.2 g
+      Good bags a minute: 10.0
+
+      """
+  })
+}
+
+test "a short limit can make the belt lose more than dumping does" with scenarios {
+  with_tool(() => {
+    ran = run_command("--bags 20000 --hoppers 8 --max-over 0.5 --max-wait 4s --send-back")
+    expect ran.exit_code == 0 and ran.stderr == ""
+    expect ran.stdout == """
+      Order complete: 20,000 of 20,000 bags of 50.0 g in 36024.690 s
+
+      Good bags               20,000  1,004,621.1 g
+      Rejected bags              678     25,563.6 g
+      Stale loads discarded   24,584    321,600.4 g
+      Loads dumped                 0          0.0 g
+      Fresh loads left over        3         40.3 g
+      Loads fed              108,108  1,351,825.4 g
+
+      Stuck gates: 844
+      Loads sent back: 5,382
+      Given away: 4,621.1 g (0.46% over the labels)
+      Lost: 347,164.0 g (25.68% of all fed)
+      Bag weights: 50.0 g to 50.5 g
+      Good bags a minute: 33.3
+
+      """
+  })
+}
+
+test "fresh loads on the belt at the end are left over, and aren't lost" with scenarios {
+  with_tool(() => {
+    ran = run_command("--hoppers 8 --label 200 --max-over 0.2 --max-wait 1h --send-back")
+    expect ran.exit_code == 0 and ran.stderr == ""
+    expect ran.stdout == """
+      Order complete: 200 of 200 bags of 200.0 g in 1288.924 s
+
+      Good bags                200  40,020.7 g
+      Rejected bags              5     748.8 g
+      Stale loads discarded      0       0.0 g
+      Loads dumped               0       0.0 g
+      Fresh loads left over    185  10,053.1 g
+      Loads fed              1,008  50,822.6 g
+
+      Stuck gates: 5
+      Loads sent back: 981
+      Given away: 20.7 g (0.05% over the labels)
+      Lost: 748.8 g (1.47% of all fed)
+      Bag weights: 200.0 g to 200.2 g
+      Good bags a minute: 9.3
+
+      """
+  })
+}
