@@ -165,7 +165,11 @@ fn Replay.is_expecting(self, bagger: Bagger) -> Bool {
 // Moves a hopper on, after at least `least` in its last phase.
 fn Replay.enter(edit self, hopper: Size, phase: Phase, least: Duration) {
   expect @hoppers[hopper].since + least <= @now <= @hoppers[hopper].due(@setup.order.max_wait)
+  was_empty = @hoppers[hopper].phase is :filling
   @hoppers[hopper] = Hopper { phase, since: @now }
+
+  // Wherever a hopper's load comes from, it's fresh when it arrives.
+  if was_empty and @hoppers[hopper].chips() is some(chips) { expect @is_fresh(chips, @now) }
 }
 
 fn Replay.follow(edit self, event: Event) {

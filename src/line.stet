@@ -133,11 +133,12 @@ fn watch_for_stall(turn: Turn) {
 fn run_hopper(turn: Turn, hopper: Size, setup: Setup) {
   // A load's age is taken from the line's clock.
   claim before Machine.fill(_, load) { last Timeline.now returned now and load.filled_at == now }
+  claim before Machine.fill_from_belt(_, time) { last Timeline.now returned now and time == now }
   claim before Machine.discard_if_stale(_, time) { last Timeline.now returned now and time == now }
 
   // A task only disturbs and settles its own hopper.
   claim before Machine.fill(filled, _) { filled == hopper }
-  claim before Machine.fill_from_belt(filled) { filled == hopper }
+  claim before Machine.fill_from_belt(filled, _) { filled == hopper }
   claim before Machine.unjam(freed) { freed == hopper }
   claim before let_settle(_, settling, _) { settling == hopper }
 
@@ -148,7 +149,7 @@ fn run_hopper(turn: Turn, hopper: Size, setup: Setup) {
         turn.sleep(mechanism.feeding_time())
 
         // A hopper that was emptied in any other way gets new product, so that the mix changes.
-        if has_just_dropped and Machine.fill_from_belt(hopper) is some(returned) {
+        if has_just_dropped and Machine.fill_from_belt(hopper, Timeline.now()) is some(returned) {
           record(:filled_from_belt(hopper, returned.weight))
         } else {
           weight = mechanism.portion(setup.order.label)

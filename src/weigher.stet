@@ -135,6 +135,13 @@ pub type Weigher {
     }
   }
 
+  // A hopper is only given a load by the feeder or by the belt.
+  claim every method except [fill, fill_from_belt] {
+    every at, hopper in @hoppers {
+      if (old @hoppers)[at] is :empty { hopper is :empty }
+    }
+  }
+
   // Only `settle` marks a hopper as settled, and only `promise` sets one aside.
   claim every method except [settle] {
     every at, hopper in @hoppers {
@@ -240,8 +247,12 @@ pub fn Weigher.fill(edit self, hopper: Size, load: Load) {
 }
 
 // Moves the load that was sent back first into the hopper, and returns it, if the belt has any.
-pub fn Weigher.fill_from_belt(edit self, hopper: Size) -> Load? {
+pub fn Weigher.fill_from_belt(edit self, hopper: Size, now: Duration) -> Load? {
   require @hoppers[hopper] is :empty
+
+  // The hopper is never given a load that's already stale.
+  claim every load in held_by(@hoppers[hopper]) { now - load.filled_at <= @order.max_wait }
+
   claim result == (old @belt.items()).first()
   claim if result is some(first) {
     @hoppers[hopper] == :settling(first)
