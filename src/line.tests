@@ -398,3 +398,23 @@ test "a paced line is reported as it stood at the moment that it was interrupted
   // A real sleep is rounded up to a millisecond, so the line can be that far behind, but not ahead.
   expect (stopped_at - 1ms) * speed < outcome.elapsed <= stopped_at * speed
 }
+
+// A Recorder's log would grow with the order.
+type NoTrace {}
+
+NoTrace is Events {
+  fn record(self, _time: Duration, _event: Event) {}
+}
+
+// Fails the test if the run needs more memory than a short order does, with some to spare.
+fn run_in_little_memory(setup: Setup) -> Outcome {
+  tasks.isolated(limits: tasks.Limits { memory: 256 << 10 }, () => {
+    with Events = NoTrace {} { run(setup) }
+  })
+}
+
+test "a long order that sends back nearly everything needs little memory" {
+  order = Order { ..usual.order, bags: each(10, 5000), label: 500.0 }
+  outcome = run_in_little_memory(with_belt(Setup { ..usual, order, hoppers: 8 }, 0.0))
+  expect outcome.ending == :complete and outcome.books.sent_back > order.bags * 10
+}
