@@ -418,3 +418,36 @@ test "a long order that sends back nearly everything needs little memory" {
   outcome = run_in_little_memory(with_belt(Setup { ..usual, order, hoppers: 8 }, 0.0))
   expect outcome.ending == :complete and outcome.books.sent_back > order.bags * 10
 }
+
+// Expects an endless order to last for some hours in little memory, unless the line gives up.
+fn expect_steady_memory(setup: Setup) {
+  endless = Setup { ..setup, order: Order { ..setup.order, bags: 1_000_000_000 }, speed: 10_000 }
+  outcome = tasks.limit_waits(2h / 10_000, () => run_in_little_memory(endless))
+  expect outcome.ending is :interrupted | :stalled
+}
+
+test "a line without a belt needs no more memory for having run for hours" {
+  order = Order { ..usual.order, max_wait: each(3s, 20s), max_over: each(none, 0.0) }
+  expect_steady_memory(Setup { ..usual, order, hoppers: 8, stuck_chance: each(0, 10) })
+}
+
+// The heavier the label, the fewer combinations fit.
+type HeavyLabel = Int where 200 <= it <= 500
+
+test "a line with a belt needs no more memory for having run for hours" (
+  label: HeavyLabel,
+  hoppers: FewHoppers,
+  max_over: FewTenths,
+  max_wait: Millis,
+  stuck_chance: LowChance,
+  seed: Int,
+) {
+  order = Order {
+    bags: 1,
+    label: Grams.units(label * 10),
+    max_wait: Duration.from_ms(max_wait) * 20,
+  }
+
+  setup = Setup { ..usual, order, hoppers, stuck_chance, seed }
+  expect_steady_memory(with_belt(setup, Grams.units(max_over)))
+}
