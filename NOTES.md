@@ -1,8 +1,7 @@
 # Notes
 
 ## Open questions
-1. Does product go on aging on the return belt? The ticket doesn't say. It does here, since a fresh start in each hopper would let old chips reach a customer, against rule 4. So some of what's sent back is still lost, as stale.
-2. Should a load that goes stale on the belt be thrown off it? Here it isn't, since the ticket gives a hopper the load that was put there first. It's discarded once that hopper has settled, which costs the hopper about a second.
+None.
 
 ## Rules that must always hold
 1. No bag is accepted below its labeled weight, even by a tenth of a gram.
@@ -15,6 +14,8 @@
 8. Only a settled load that's promised to no bag is dumped or sent back. A dump is counted once, as dumped.
 9. Without `--max-over` there's no upper weight and nothing is dumped. The option costs such a run no time, and changes nothing in its trace or its report.
 10. Without `--send-back` nothing goes onto the belt. The option costs such a run no time, and changes nothing in its trace or its report.
+11. No hopper is given a load that's already stale, and no load is discarded from the belt while it's fresh.
+12. At the same `--max-wait`, a run's memory doesn't grow with the size of its order.
 
 ## Other rules
 ### Decided by the owner
@@ -36,9 +37,10 @@
 ### The return belt
 - `--send-back` without `--max-over` is a wrong option.
 - With it, each load that would be dumped goes onto the belt instead. The belt holds any number of loads, and takes no time.
-- A hopper that has just dropped its load into a bag takes the usual time to fill. It then gets the load that was put on the belt first, whole, and no weight is drawn. If the belt is empty, it gets new product.
+- A hopper that has just dropped its load into a bag takes the usual time to fill. It then gets the belt's first load that isn't stale, whole, and no weight is drawn. If there's none, it gets new product. A wait of exactly the limit isn't stale, even if the load will be stale before it has settled.
+- The stale loads in front of that one are discarded just then, which takes no time. Each is counted once, as stale, and has a line in the trace, in the belt's order, just before the hopper's own. Loads are discarded from a running belt at no other moment, so a stale one behind a fresh one waits until it's first.
 - A hopper that's starting, or that sent back or discarded its load, always gets new product.
-- A load's age counts from when it first fell into a hopper, for staleness, for aging and for which load is the oldest. Otherwise a load from the belt is like any other, and can be sent back again.
+- Product goes on aging on the belt. A load's age counts from when it first fell into a hopper, for staleness, for aging and for which load is the oldest. Otherwise a load from the belt is like any other, and can be sent back again.
 - What's on the belt when the line stops counts as left over, or as stale if it's beyond the limit.
 - Sending a load back isn't progress, so it doesn't keep the line from giving up.
 

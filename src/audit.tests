@@ -65,8 +65,9 @@ type Replay {
 
 pub fn check_run(setup: Setup, log: [(Duration, Event)], outcome: Outcome) {
   var replay = Replay { setup, hoppers: List.filled(setup.hoppers, Hopper {}) }
-  for (time, event) in log {
+  for at, (time, event) in log {
     replay.pass_time(time)
+    if event is :discarded_from_belt(_) { expect replay.is_refill(log[at + 1]) }
     replay.follow(event)
   }
 
@@ -154,6 +155,17 @@ fn Replay.make_way(edit self, hopper: Size, tenths: Int) -> Chips {
   dumped
 }
 
+// Returns whether this is part of the refill, right now, of a hopper that has just dropped its
+// load.
+fn Replay.is_refill(self, entry: (Duration, Event)) -> Bool {
+  (time, event) = entry
+  time == @now and match event {
+    :discarded_from_belt(_) => true
+    :filled(hopper, _) | :filled_from_belt(hopper, _) => @hoppers[hopper].has_just_dropped
+    else => false
+  }
+}
+
 fn Replay.is_fresh(self, chips: Chips, time: Duration) -> Bool {
   time - chips.filled_at <= @setup.order.max_wait
 }
@@ -217,6 +229,11 @@ fn Replay.follow(edit self, event: Event) {
       :ready(chips) = @hoppers[hopper].phase else panic("an emptied hopper wasn't settled and free")
       expect not @is_fresh(chips, @now) and weight.units == chips.tenths
       @enter(hopper, :filling, least: 0s)
+      @stale.push(chips.tenths)
+    }
+    :discarded_from_belt(weight) => {
+      chips = @belt.remove(0)
+      expect not @is_fresh(chips, @now) and weight.units == chips.tenths
       @stale.push(chips.tenths)
     }
     :dumped(hopper, weight) => {

@@ -13,6 +13,7 @@ pub type Event =
   | stuck(hopper: Size)
   | freed(hopper: Size)
   | discarded(hopper: Size, weight: Grams)
+  | discarded_from_belt(weight: Grams)
   | dumped(hopper: Size, weight: Grams)
   | sent_back(hopper: Size, weight: Grams)
   | sealed(bagger: Bagger, weight: Grams, verdict: Verdict)

@@ -149,7 +149,7 @@ fn run_hopper(turn: Turn, hopper: Size, setup: Setup) {
         turn.sleep(mechanism.feeding_time())
 
         // A hopper that was emptied in any other way gets new product, so that the mix changes.
-        if has_just_dropped and Machine.fill_from_belt(hopper, Timeline.now()) is some(returned) {
+        if has_just_dropped and take_from_belt(hopper) is some(returned) {
           record(:filled_from_belt(hopper, returned.weight))
         } else {
           weight = mechanism.portion(setup.order.label)
@@ -180,6 +180,13 @@ fn run_hopper(turn: Turn, hopper: Size, setup: Setup) {
       }
     }
   }
+}
+
+// Returns the load that the hopper got, or none if the belt had no fresh one.
+fn take_from_belt(hopper: Size) -> Load? {
+  refill = Machine.fill_from_belt(hopper, Timeline.now())
+  for stale in refill.discarded { record(:discarded_from_belt(stale.weight)) }
+  refill.load
 }
 
 fn let_settle(turn: Turn, hopper: Size, edit mechanism: Mechanism) {

@@ -310,6 +310,14 @@ test "two baggers share the belt in the same way however they're scheduled" {
   expect simulate(only: [], () => run(setup)) == expected
 }
 
+test "hoppers that refill together discard the same loads however they're scheduled" {
+  order = Order { ..usual.order, bags: 2, max_wait: 5s }
+  setup = with_belt(Setup { ..usual, order, hoppers: 8, seed: 2069 }, 0.2)
+  expected = audited(setup)
+  expect Events.log.count(entry => entry.1 is :discarded_from_belt(_)) == 3
+  expect simulate(only: [], () => run(setup)) == expected
+}
+
 test "a line that only sends back gives up, and most of its belt is stale" {
   order = Order { ..usual.order, label: 100_000.0 }
   outcome = audited(with_belt(Setup { ..usual, order, hoppers: 8 }, 0.0))

@@ -96,6 +96,7 @@ pub fn trace_line(time: Duration, event: Event) -> Text {
     :stuck(hopper) => "hopper {number(hopper)} has a stuck gate"
     :freed(hopper) => "hopper {number(hopper)} has its gate freed"
     :discarded(hopper, weight) => "hopper {number(hopper)} discards {in_grams(weight)} as stale"
+    :discarded_from_belt(weight) => "the belt discards {in_grams(weight)} as stale"
     :dumped(hopper, weight) => "hopper {number(hopper)} dumps {in_grams(weight)}"
     :sent_back(hopper, weight) => "hopper {number(hopper)} sends back {in_grams(weight)}"
     :sealed(bagger, weight, verdict) => {

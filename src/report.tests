@@ -81,6 +81,7 @@ test trace_line {
   1s, :stuck(0)                   => "   1.000 s  hopper 1 has a stuck gate"
   1s, :freed(0)                   => "   1.000 s  hopper 1 has its gate freed"
   1s, :discarded(0, 12.5)         => "   1.000 s  hopper 1 discards 12.5 g as stale"
+  1s, :discarded_from_belt(16.8)  => "   1.000 s  the belt discards 16.8 g as stale"
   1s, :dumped(5, 15.6)            => "   1.000 s  hopper 6 dumps 15.6 g"
   1s, :sent_back(5, 15.6)         => "   1.000 s  hopper 6 sends back 15.6 g"
   1s, :sealed(:left, 50.1, :good) => "   1.000 s  left bagger seals 50.1 g: good"

@@ -119,7 +119,9 @@ pub type Weigher {
 
   // The rest of the books only change in the steps that say by how much.
   claim every method except [fill] { @books.fed == old @books.fed }
-  claim every method except [discard_if_stale, drain] { @books.stale == old @books.stale }
+  claim every method except [fill_from_belt, discard_if_stale, drain] {
+    @books.stale == old @books.stale
+  }
   claim every method except [dump] {
     @books.dumped == old @books.dumped and @books.sent_back == old @books.sent_back
   }
@@ -246,25 +248,40 @@ pub fn Weigher.fill(edit self, hopper: Size, load: Load) {
   @books.fed.add(load.weight)
 }
 
-// Moves the load that was sent back first into the hopper, and returns it, if the belt has any.
-pub fn Weigher.fill_from_belt(edit self, hopper: Size, now: Duration) -> Load? {
+// What came off the belt for a hopper: the stale loads in front, and then its own load, if any.
+pub data Refill { discarded: List<Load>, load: Load? }
+
+// Moves the belt's first fresh load into the hopper, and discards the stale ones in front of it.
+pub fn Weigher.fill_from_belt(edit self, hopper: Size, now: Duration) -> Refill {
   require @hoppers[hopper] is :empty
 
-  // The hopper is never given a load that's already stale.
+  // The hopper is never given a load that's already stale, and no fresh load is discarded.
   claim every load in held_by(@hoppers[hopper]) { now - load.filled_at <= @order.max_wait }
+  claim every load in result.discarded { now - load.filled_at > @order.max_wait }
 
-  claim result == (old @belt.items()).first()
-  claim if result is some(first) {
-    @hoppers[hopper] == :settling(first)
-      and others_are_unchanged(old @hoppers, @hoppers, hopper)
-      and [first] + @belt.items() == old @belt.items()
+  // Loads come off in order, and the hopper only goes without if there are none left.
+  claim result.discarded + held_by(@hoppers[hopper]) + @belt.items() == old @belt.items()
+  claim if result.load is some(load) {
+    @hoppers[hopper] == :settling(load)
   } else {
-    self == old self
+    @hoppers[hopper] is :empty and @belt.items().size == 0
   }
 
-  load = try @belt.pop_front()
-  @hoppers[hopper] = :settling(load)
-  load
+  claim others_are_unchanged(old @hoppers, @hoppers, hopper)
+  claim has_added(old @books.stale, @books.stale, result.discarded)
+
+  var discarded = List<Load>()
+  while @belt.pop_front() is some(load) {
+    if not @order.is_stale(load, now) {
+      @hoppers[hopper] = :settling(load)
+      return Refill { discarded, load }
+    }
+
+    @books.stale.add(load.weight)
+    discarded.push(load)
+  }
+
+  Refill { discarded, load: none }
 }
 
 pub fn Weigher.settle(edit self, hopper: Size) {

@@ -170,13 +170,13 @@ test "the machine is at rest with a stuck gate, but not while product is on its 
 test "loads come off the belt in the order that they went on, and aren't fed again" {
   var weigher = settled([7.0, 8.0, 9.0], send_back: true)
   expect weigher.dump(1) and weigher.dump(2) and weigher.dump(0)
-  expect weigher.fill_from_belt(0, 1s)?.weight == 8.0
+  expect weigher.fill_from_belt(0, 1s).load?.weight == 8.0
 
   // It has to settle before it can go round again.
   expect not weigher.dump(0)
   weigher.settle(0)
   expect weigher.dump(0)
-  expect [0, 1, 2].map(hopper => weigher.fill_from_belt(hopper, 1s)?.weight) == [9.0, 7.0, 8.0]
+  expect [0, 1, 2].map(hopper => weigher.fill_from_belt(hopper, 1s).load?.weight) == [9.0, 7.0, 8.0]
 
   weigher.drain(1s)
   all = Tally { count: 3, weight: 24.0 }
@@ -186,20 +186,41 @@ test "loads come off the belt in the order that they went on, and aren't fed aga
 test "a load that's dumped doesn't come back" {
   var weigher = settled([9.0])
   expect weigher.dump(0)
-  expect weigher.fill_from_belt(0, 1s) is none and weigher.hopper(0) is :empty
+  expect weigher.fill_from_belt(0, 1s).load is none and weigher.hopper(0) is :empty
 }
 
 test "going round doesn't make a load any fresher" {
   var weigher = settled([25.0, 9.0], send_back: true)
   for hopper in 0..2 {
     expect weigher.dump(hopper)
-    expect weigher.fill_from_belt(hopper, 1s)?.filled_at == 0s
+    expect weigher.fill_from_belt(hopper, 1s).load?.filled_at == 0s
     weigher.settle(hopper)
   }
 
   weigher.load_bag(:left, [0])
   expect weigher.seal(:left, 10s + 1us) == :stale
   expect weigher.discard_if_stale(1, 10s + 1us)
+}
+
+test "the belt discards just the stale loads in front of its first fresh one" {
+  (old_load, at_limit) = (Load { weight: 1.0, filled_at: 0s }, Load { weight: 2.0, filled_at: 1us })
+  var weigher = settled([1.0], send_back: true)
+  expect weigher.dump(0)
+  for load in [old_load, at_limit, old_load] {
+    weigher.fill(0, load)
+    weigher.settle(0)
+    expect weigher.dump(0)
+  }
+
+  now = 10s + 1us
+  expect weigher.fill_from_belt(0, now)
+    == Refill { discarded: [old_load, old_load], load: at_limit }
+  expect weigher.books.stale == Tally { count: 2, weight: 2.0 } and weigher.belt.size == 1
+
+  weigher.settle(0)
+  expect weigher.discard_if_stale(0, now + 1us)
+  expect weigher.fill_from_belt(0, now + 1us) == Refill { discarded: [old_load], load: none }
+  expect weigher.books.stale == weigher.books.fed and weigher.hopper(0) is :empty
 }
 
 test "draining clears the belt once, and tells stale product from fresh there too" {

@@ -56,6 +56,6 @@ expect_exit 0 "$PROGRAM" --bags 50 --hoppers 32 --label 100000 --max-over 0 --ma
 expect_text out 'Order complete: 50 of 50 bags'
 expect_text out 'Bag weights: 100,000.0 g to 100,000.0 g'
 
-# With a fit this tight, loads go onto the belt faster than they come off, so it keeps growing.
+# With a fit this tight, nearly every load is sent back, and goes stale on the belt.
 expect_exit 0 "$PROGRAM" --bags 20000 --hoppers 8 --label 500 --max-over 0 --send-back
 expect_text out 'Order complete: 20,000 of 20,000 bags'
