@@ -982,3 +982,49 @@ test "fresh loads on the belt at the end are left over, and aren't lost" with sc
       """
   })
 }
+
+test "a giveaway of exactly 0.495% is rounded up" with scenarios {
+  with_tool(() => {
+    ran = run_command("--seed 5")
+    expect ran.exit_code == 0 and ran.stderr == ""
+    expect ran.stdout == """
+      Order complete: 200 of 200 bags of 50.0 g in 128.347 s
+
+      Good bags              200  10,049.5 g
+      Rejected bags            0       0.0 g
+      Stale loads discarded    4      56.6 g
+      Fresh loads left over    9     119.9 g
+      Loads fed              821  10,226.0 g
+
+      Stuck gates: 6
+      Given away: 49.5 g (0.50% over the labels)
+      Lost: 56.6 g (0.55% of all fed)
+      Bag weights: 50.0 g to 58.9 g
+      Good bags a minute: 93.5
+
+      """
+  })
+}
+
+test "a giveaway of exactly 0.115% is rounded up" with scenarios {
+  with_tool(() => {
+    ran = run_command("--seed 29")
+    expect ran.exit_code == 0 and ran.stderr == ""
+    expect ran.stdout == """
+      Order complete: 200 of 200 bags of 50.0 g in 124.878 s
+
+      Good bags              200  10,011.5 g
+      Rejected bags            0       0.0 g
+      Stale loads discarded    0       0.0 g
+      Fresh loads left over   12     148.7 g
+      Loads fed              810  10,160.2 g
+
+      Stuck gates: 2
+      Given away: 11.5 g (0.12% over the labels)
+      Lost: 0.0 g (0.00% of all fed)
+      Bag weights: 50.0 g to 51.9 g
+      Good bags a minute: 96.1
+
+      """
+  })
+}
