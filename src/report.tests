@@ -91,3 +91,28 @@ expect trace_line(1500ms, :chose(:left, [9, 0, 3])) == "   1.500 s  left bagger 
 
 expect trace_line(2s, :sealed(:right, 49.9, :underweight))
   == "   2.000 s  right bagger seals 49.9 g: rejected as underweight"
+
+type Hundredths = Int where 0 <= it < 10_000
+type Multiple = Int where 1 <= it <= 1_000_000_000
+type Nudge = Int where -1 <= it <= 1
+
+// The part is at a half between two hundredths of a percent, or a tenth of a gram to either side.
+test "every share in the report goes to the nearest hundredth, and a half goes up" (
+  below: Hundredths,
+  bags: Multiple,
+  nudge: Nudge,
+) {
+  whole = Grams.units(20_000 * bags)
+  part = Grams.units((2 * below + 1) * bags + nudge)
+  books = Books {
+    fed: Tally { count: 1, weight: whole },
+    good: Tally { count: bags, weight: whole + part },
+    stale: Tally { count: 1, weight: part },
+  }
+
+  text = summary(Order { ..order, label: 2000.0 }, Outcome { ending: :stalled, books, elapsed: 9s })
+  nearest = if nudge < 0 { below } else { below + 1 }
+  share = "({nearest / 100}.{(nearest % 100).zero_pad(2)}%"
+  shares = text.lines().filter(line => line.contains("%"))
+  expect shares.size == 2 and shares.all(line => line.contains(share))
+}
