@@ -49,7 +49,7 @@ None.
 - `Loads fed` counts only new product. Just under `--send-back`, a line after the stuck gates counts each trip onto the belt, even if there are none. A trip isn't a loss.
 - However the run ended, its last lines give what was lost, the weights of the lightest and heaviest good bags (or `none`), and the good bags a minute.
 - Lost is the rejected bags, the stale loads and the dumped loads, but not fresh leftovers. The rate is over the time as the heading shows it, to the millisecond.
-- In those lines halves round up. The share that's lost is 0.00% if nothing was fed, and the rate is 0.0 if no time passed.
+- In those lines, and in the share that's given away, halves round up. The share that's lost is 0.00% if nothing was fed, and the rate is 0.0 if no time passed.
 
 ### The line
 - A load is 16% to 34% of the label, rounded up to a tenth of a gram. A settled scale reads it exactly.

@@ -55,8 +55,7 @@ fn given_away(order: Order, good: Tally) -> Grams { good.weight - order.label * 
 fn giveaway_line(order: Order, good: Tally) -> Text {
   extra = given_away(order, good)
   if good.count == 0 { return "Given away: {in_grams(extra)}" }
-  percent = 100.0 * F64(extra) / F64(order.label * good.count)
-  "Given away: {in_grams(extra)} ({percent.to_fixed(2)}% over the labels)"
+  "Given away: {in_grams(extra)} ({percentage(extra, order.label * good.count)}% over the labels)"
 }
 
 fn loss_line(books: Books) -> Text {
