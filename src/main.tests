@@ -77,11 +77,11 @@ test "an option that's out of range is refused by name" with scenarios {
   })
 }
 
-test "a report that can't be written is an error" with scenarios {
+test "a reader that leaves before the report ends the program quietly" with scenarios {
   with_tool(() => {
     process = start_command("--bags 1")
     process.close_output()
-    expect process.wait_for_exit(1m) == 3
+    expect process.wait_for_exit(1m) == 141 and process.stderr() == ""
   })
 }
 

@@ -47,6 +47,10 @@ diff /dev/null err
 expect_exit 3 sh -c '"$PROGRAM" --bags 1000000000 --trace > /dev/full'
 expect_text err 'the disk is full'
 
+# A report that can't be written is an error too.
+expect_exit 3 sh -c '"$PROGRAM" > /dev/full'
+expect_text err 'the report was lost'
+
 # The most hoppers and the finest weights make for the longest search.
 expect_exit 0 "$PROGRAM" --bags 1000 --hoppers 32 --label 100000
 expect_text out 'Order complete: 1,000 of 1,000 bags'
