@@ -134,6 +134,38 @@ test "a reader that leaves the trace ends the line quietly" with scenarios {
   })
 }
 
+type Millis = Int where 0 <= it <= 4000
+type Stop = none_sent | int | term | hup
+
+test "whenever the reader leaves, the program ends quietly, with 141 or by its signal" (
+  leaves_after: Millis,
+  has_trace: Bool,
+  stalls: Bool,
+  stop: Stop,
+) with scenarios {
+  order = if stalls { "--hoppers 8 --max-wait 100ms --speed 100" } else { "--bags 10 --speed 1" }
+  with_tool(() => {
+    process = start_command(if has_trace { "{order} --trace" } else { order })
+    expect process.wait_for_exit(100ms + Duration.from_ms(leaves_after)) is none
+    match stop {
+      :none_sent => {}
+      :int => process.signal(:int)
+      :term => process.signal(:term)
+      :hup => process.signal(:hup)
+    }
+
+    process.close_output()
+    code = match stop {
+      :none_sent => 141
+      :int => 130
+      :term => 143
+      :hup => 129
+    }
+
+    expect process.wait_for_exit(1m) == code and process.stderr() == ""
+  })
+}
+
 test "the usual order's report has no row for dumped loads" with scenarios {
   with_tool(() => {
     ran = run_command("")

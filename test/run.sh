@@ -51,6 +51,26 @@ expect_text err 'the disk is full'
 expect_exit 3 sh -c '"$PROGRAM" > /dev/full'
 expect_text err 'the report was lost'
 
+# The trace and the report are lost in the same ways, however long the trace is.
+mkfifo pipe
+for options in '' '--hoppers 8 --max-wait 100ms' '--bags 1 --trace' '--bags 2000 --trace'; do
+  expect_exit 141 sh -c "exec 3<> pipe > pipe 3<&-; \"\$PROGRAM\" $options"  # The reader has left.
+  diff /dev/null err
+  for output in '> /dev/full' '>&-'; do
+    expect_exit 3 sh -c "\"\$PROGRAM\" $options $output"
+    expect_text err 'was lost'
+  done
+done
+
+# A signal that comes while the trace is stuck in a full pipe still counts if the reader then leaves.
+"$PROGRAM" --bags 1000000000 --trace > pipe 2> err &
+program=$!
+{ read -r _; sleep 1; kill "$program"; } < pipe
+code=0
+wait "$program" || code=$?
+[ "$code" = 143 ] || { echo "expected an end by SIGTERM, but got exit code $code"; exit 1; }
+diff /dev/null err
+
 # The most hoppers and the finest weights make for the longest search.
 expect_exit 0 "$PROGRAM" --bags 1000 --hoppers 32 --label 100000
 expect_text out 'Order complete: 1,000 of 1,000 bags'
