@@ -63,4 +63,5 @@ None.
 - A bag that's open when the line stops isn't a reject. Its loads count as left over or stale.
 - Under `--speed`, simulated time never gets ahead of the real clock, so an interrupted line is reported as of that moment, to within a real millisecond if the computer keeps up.
 - The line stops as soon as its trace can't be written, and there's then no report.
+- A reader that has left ends the program by SIGPIPE, and without a message even if the line gave up. If the whole report was already in the pipe when it left, the exit code is the run's own.
 - There are 8 to 32 hoppers, since 8 loads always reach the label, and the search slows quickly with more. A label is at most 100 kg, which keeps the totals far from overflowing.

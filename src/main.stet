@@ -69,6 +69,11 @@ Trace is Events {
   }
 }
 
+// A lost trace is returned, since `until_signal` wouldn't say which signal came if the run failed.
+type Run = ended(Outcome) | trace_lost(io.Error)
+
+const reader_has_left: u8 = 141  // This is how a shell shows an end by SIGPIPE.
+
 fn main() -> u8 {
   // Apart from the help and usage errors, all output goes through calls that fail if it's lost.
   claim never uses Console.print except [cli.read, cli.report, io.with_stdout, io.write_stdout]
@@ -79,30 +84,42 @@ fn main() -> u8 {
 
   options = cli.read<Options>("weigh") catch e { return cli.report(e) }
   setup = options.setup()
-  (outcome, received) = sockets.until_signal([:int, :term, :hup], 5s, () => {
-    with Events = Trace { is_on: options.trace } { line.run(setup) }
-  }) catch e {
-    if e.reason is not :closed { return io.report(3, "weigh: the trace was lost: {e}") }
+  (run, received) = sockets.until_signal([:int, :term, :hup], 5s, () => {
+    with Events = Trace { is_on: options.trace } {
+      Run.ended(line.run(setup)) catch e { Run.trace_lost(e) }
+    }
+  })
 
-    // The trace's reader has gone, so there's nobody to read the report.
-    Signals.exit_with_signal(:pipe)
-    return 3
+  exit_code = match run {
+    :ended(outcome) => print_report(setup.order, outcome)
+    :trace_lost(e) => report_lost_output("trace", e)
   }
 
-  exit_code = print_report(setup.order, outcome)
-  if received is some(signal) { Signals.exit_with_signal(signal) }
+  if received is some(signal) {
+    Signals.exit_with_signal(signal)
+  } else if exit_code == reader_has_left {
+    Signals.exit_with_signal(:pipe)
+  }
+
   exit_code
 }
 
 // Returns the exit code.
 fn print_report(order: Order, outcome: Outcome) -> u8 {
-  io.write_stdout(report.summary(order, outcome)) catch e {
-    return io.report(3, "weigh: the report was lost: {e}")
-  }
+  io.write_stdout(report.summary(order, outcome)) catch e { return report_lost_output("report", e) }
 
   match outcome.ending {
     :complete => 0
     :stalled => io.report(1, "weigh: gave up, since no good bag was made in {line.stall_time}")
     :interrupted => 1
+  }
+}
+
+// Returns the exit code. A reader that has left, as `| head` does, needs no message.
+fn report_lost_output(what: Str, e: io.Error) -> u8 {
+  if e.reason is :closed {
+    reader_has_left
+  } else {
+    io.report(3, "weigh: the {what} was lost: {e}")
   }
 }

@@ -62,7 +62,7 @@ for options in '' '--hoppers 8 --max-wait 100ms' '--bags 1 --trace' '--bags 2000
   done
 done
 
-# A signal that comes while the trace is stuck in a full pipe still counts if the reader then leaves.
+# A signal still counts if it comes while the trace is stuck in a full pipe, whose reader then goes.
 "$PROGRAM" --bags 1000000000 --trace > pipe 2> err &
 program=$!
 { read -r _; sleep 1; kill "$program"; } < pipe
