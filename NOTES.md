@@ -1,7 +1,7 @@
 # Notes
 
 ## Open questions
-None.
+1. Should a time that's at exactly half a millisecond round up too? It only arises if an option has a fraction of a millisecond, as `--patience 500us` does, and the trace and the heading then round it either way. That's kept for now, since the owner asked for no change to them but the share that's given away.
 
 ## Rules that must always hold
 1. No bag is accepted below its labeled weight, even by a tenth of a gram.
