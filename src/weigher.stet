@@ -269,6 +269,7 @@ pub fn Weigher.fill_from_belt(edit self, hopper: Size, now: Duration) -> Refill 
 
   claim others_are_unchanged(old @hoppers, @hoppers, hopper)
   claim has_added(old @books.stale, @books.stale, result.discarded)
+  claim if (old @belt.items()).size == 0 { self == old self }
 
   var discarded = List<Load>()
   while @belt.pop_front() is some(load) {
