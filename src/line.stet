@@ -149,7 +149,7 @@ fn run_hopper(turn: Turn, hopper: Size, setup: Setup) {
         turn.sleep(mechanism.feeding_time())
 
         // A hopper that was emptied in any other way gets new product, so that the mix changes.
-        if has_just_dropped and take_from_belt(hopper) is some(returned) {
+        if setup.order.send_back and has_just_dropped and take_from_belt(hopper) is some(returned) {
           record(:filled_from_belt(hopper, returned.weight))
         } else {
           weight = mechanism.portion(setup.order.label)
