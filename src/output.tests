@@ -74,6 +74,48 @@ test "a giveaway of exactly 0.115% is rounded up" with scenarios {
   expect output == expected("giveaway-0.115.txt")
 }
 
+// Orders with no upper weight
+
+test "a bagger with no patience finishes sooner, and gives more away" with scenarios {
+  output = output_of("--patience 0s")
+  expect output.contains("in 119.314 s") and output.contains("Given away: 87.6 g")
+  expect output == expected("no-patience.txt")
+}
+
+test "a patient bagger gives little away, though half a gram is good enough" with scenarios {
+  output = output_of("--bags 100 --label 28.3 --patience 2s --good-enough 0.5 --speed 100000")
+  expect output.contains("Bag weights: 28.3 g to 28.8 g")
+  expect output == expected("long-patience.txt")
+}
+
+test "the lightest label takes one load a bag" with scenarios {
+  output = output_of("--bags 1000 --label 0.1 --hoppers 32")
+  expect output.contains("Bag weights: 0.1 g to 0.1 g")
+  expect output == expected("lightest-label.txt")
+}
+
+test "a bag that a stuck gate leaves short is topped up" with scenarios {
+  output = output_of("--bags 1 --hoppers 8 --stuck 10 --seed 3 --trace")
+  expect output.contains("1.376 s  hopper 8 has a stuck gate")
+  expect output.contains("1.376 s  left bagger takes 5")
+  expect output == expected("top-up.txt")
+}
+
+test "a load that goes stale behind a stuck gate is discarded once it has settled" with scenarios {
+  output = output_of("--bags 2 --hoppers 8 --stuck 20 --max-wait 3s --seed 907 --trace")
+  expect output.contains("4.672 s  hopper 5 has its gate freed")
+  expect output.contains("5.294 s  hopper 5 has settled")
+  expect output.contains("5.294 s  hopper 5 discards 11.8 g as stale")
+  expect output == expected("stale-behind-stuck-gate.txt")
+}
+
+test "an order is given up if every gate sticks, and no bag is rejected" with scenarios {
+  output = output_of("--bags 3 --hoppers 8 --stuck 100", 1, gave_up)
+  expect output.starts_with("Order stalled: 0 of 3 bags")
+  expect output.contains("Rejected bags            0      0.0 g")
+  expect output == expected("every-gate-sticks.txt")
+}
+
 // The upper weight
 
 const one_dump = "--bags 1 --hoppers 8 --max-over 0.5 --stuck 0 --seed 620 --trace"
@@ -152,6 +194,13 @@ test "the same order dumps its loads without the belt" with scenarios {
   output = output_of(stuck_order)
   expect output.contains("Loads dumped            5   69.5 g")
   expect output == expected("belt-report-if-dumped.txt")
+}
+
+test "with nothing allowed over, the belt fills each bag to just its label" with scenarios {
+  output =
+    output_of("--bags 8 --hoppers 8 --max-over 0 --stuck 0 --max-wait 10s --seed 339 --send-back")
+  expect output.contains("Loads sent back: 6") and output.contains("Bag weights: 50.0 g to 50.0 g")
+  expect output == expected("belt-exact-fit.txt")
 }
 
 // Stale loads on the belt
