@@ -7,14 +7,6 @@ with Events = Recorder {}
 
 pub fn with_tool(scene: fn()) { scenarios.run(main, autostart: false, scene) }
 
-test "the options set the order" with scenarios {
-  with_tool(() => {
-    ran = run_command("--bags 5 --label 28.3 --hoppers 10 --seed 7")
-    expect ran.exit_code == 0 and ran.stderr == ""
-    expect ran.stdout.starts_with("Order complete: 5 of 5 bags of 28.3 g in ")
-  })
-}
-
 // Expects the command to print the trace and the report of this setup's run, which is audited.
 fn expect_run(arguments: Str, setup: Setup) {
   outcome = line.run(setup)
@@ -22,6 +14,16 @@ fn expect_run(arguments: Str, setup: Setup) {
   trace = Events.log.map(((time, event)) => "{report.trace_line(time, event)}\n").join("")
   with_tool(() => {
     expect run_command("{arguments} --trace").stdout == trace + report.summary(setup.order, outcome)
+  })
+}
+
+// Options
+
+test "the options set the order" with scenarios {
+  with_tool(() => {
+    ran = run_command("--bags 5 --label 28.3 --hoppers 10 --seed 7")
+    expect ran.exit_code == 0 and ran.stderr == ""
+    expect ran.stdout.starts_with("Order complete: 5 of 5 bags of 28.3 g in ")
   })
 }
 
@@ -78,11 +80,10 @@ test "an option that's out of range is refused by name" with scenarios {
   })
 }
 
-test "a reader that leaves before the report ends the program quietly" with scenarios {
+test "the belt is refused without an upper weight" with scenarios {
   with_tool(() => {
-    process = start_command("--bags 1")
-    process.close_output()
-    expect process.wait_for_exit(1m) == 141 and process.stderr() == ""
+    ran = run_command("--send-back")
+    expect ran.exit_code == 2 and ran.stdout == "" and ran.stderr.contains("--max-over")
   })
 }
 
@@ -93,6 +94,14 @@ test "a trace comes before the report, and doesn't change it" with scenarios {
     expect traced.ends_with(": good\n{run_command("--bags 3").stdout}")
   })
 }
+
+test "the speed doesn't change the report" with scenarios {
+  with_tool(() => {
+    expect run_command("--bags 5 --speed 2") == run_command("--bags 5")
+  })
+}
+
+// Giving up, signals and lost output. test/run.sh has the cases that need real files and pipes.
 
 test "an order that can't be filled is reported, and is an error" with scenarios {
   with_tool(() => {
@@ -110,12 +119,6 @@ test "an order that can't be filled is reported, and is an error" with scenarios
   })
 }
 
-test "the speed doesn't change the report" with scenarios {
-  with_tool(() => {
-    expect run_command("--bags 5 --speed 2") == run_command("--bags 5")
-  })
-}
-
 test "Ctrl-C stops the line, and reports what was made" with scenarios {
   with_tool(() => {
     process = start_command("--speed 1")
@@ -123,6 +126,14 @@ test "Ctrl-C stops the line, and reports what was made" with scenarios {
     process.signal(:int)
     expect process.wait_for_exit(1s) == 130
     expect process.stdout().starts_with("Order interrupted: ")
+  })
+}
+
+test "a reader that leaves before the report ends the program quietly" with scenarios {
+  with_tool(() => {
+    process = start_command("--bags 1")
+    process.close_output()
+    expect process.wait_for_exit(1m) == 141 and process.stderr() == ""
   })
 }
 
@@ -164,12 +175,5 @@ test "whenever the reader leaves, the program ends quietly, with 141 or by its s
     }
 
     expect process.wait_for_exit(1m) == code and process.stderr() == ""
-  })
-}
-
-test "the belt is refused without an upper weight" with scenarios {
-  with_tool(() => {
-    ran = run_command("--send-back")
-    expect ran.exit_code == 2 and ran.stdout == "" and ran.stderr.contains("--max-over")
   })
 }
