@@ -73,6 +73,12 @@ fn audited(settings: Settings) -> Outcome {
   outcome
 }
 
+// A run only tries out the upper weight or the belt if it did dump a load or send one back.
+fn expect_options_came_into_play(settings: Settings, books: Books) {
+  expect (books.sent_back > 0) == settings.send_back
+  expect (books.dumped.count > 0) == (settings.max_over is not none and not settings.send_back)
+}
+
 // Returns the times from the end of a bagger's gates to its next choice for the same bag.
 fn top_up_delays(bagger: Bagger) -> List<Duration> {
   var delays = List<Duration>(), chosen = List<Size>(), gates_done: Duration? = none
@@ -156,94 +162,45 @@ test "an untroubled line of any size keeps the rules, and makes its bags" (
 }
 
 // These settings can make an order impossible, so the line may stall.
-test "a troubled line keeps the rules" (
-  bags: FewBags,
-  hoppers: HopperCount,
-  max_wait: Millis,
-  patience: Millis,
-  stuck_chance: Percent,
-  seed: Int,
-) {
-  _ = audited(Settings {
-    bags,
-    max_wait: Duration.from_ms(max_wait),
-    hoppers,
-    patience: Duration.from_ms(patience),
-    stuck_chance,
-    seed,
-  })
-}
-
-test "a line with an upper weight keeps the rules" (
+test "a troubled line keeps the rules, whether it has no upper weight, dumps or sends back" (
   bags: FewBags,
   hoppers: HopperCount,
   max_over: OverTenths,
+  belt: BusyBelt,
   max_wait: Millis,
   patience: Millis,
   stuck_chance: Percent,
   seed: Int,
 ) {
-  _ = audited(Settings {
-    bags,
-    max_wait: Duration.from_ms(max_wait),
-    max_over: Grams.units(max_over),
-    hoppers,
-    patience: Duration.from_ms(patience),
-    stuck_chance,
-    seed,
-  })
+  limit = Duration.from_ms(max_wait)
+  settings = each(
+    Settings { max_wait: limit, hoppers, stuck_chance },
+    Settings { max_wait: limit, max_over: Grams.units(max_over), hoppers, stuck_chance },
+    // A load takes seconds to go round, so limits of up to 24 s let more of them come back fresh.
+    Settings { ..belt.settings(), max_wait: limit * 4 },
+  )
+
+  _ = audited(Settings { ..settings, bags, patience: Duration.from_ms(patience), seed })
 }
 
-test "a line with a belt keeps the rules" (
-  bags: FewBags,
-  belt: BusyBelt,
-  max_wait: Millis,
-  patience: Millis,
-  seed: Int,
-) {
-  _ = audited(Settings {
-    ..belt.settings(),
-    bags,
-    // A load takes seconds to go round, so limits of up to 24 s let more of them come back fresh.
-    max_wait: Duration.from_ms(max_wait) * 4,
-    patience: Duration.from_ms(patience),
-    seed,
-  })
+test "another seed gives another run" {
+  expect audited(Settings { bags: 3, seed: 1 }) != audited(Settings { bags: 3, seed: 2 })
 }
 
 test "a seed gives the same run however the tasks are scheduled" {
-  settings = Settings { bags: 3 }
-  expected = audited(settings)
-  expect simulate(only: [], () => run(settings.setup())) == expected
-  expect audited(Settings { ..settings, seed: 2 }) != expected
-}
-
-test "two baggers with nothing that fits dump the same loads however they're scheduled" {
-  settings = Settings { bags: 2, max_over: 0.0, hoppers: 8 }
-  expected = audited(settings)
-  expect expected.books.dumped.count > 0
-  expect simulate(only: [], () => run(settings.setup())) == expected
-}
-
-test "two baggers share the belt in the same way however they're scheduled" {
-  settings = Settings { bags: 3, max_over: 0.0, send_back: true, hoppers: 8 }
-  expected = audited(settings)
-  expect Events.log.any(entry => entry.1 is :filled_from_belt(_, _))
-  expect simulate(only: [], () => run(settings.setup())) == expected
-}
-
-test "hoppers that refill together discard the same loads however they're scheduled" {
-  settings = Settings {
-    bags: 2,
-    max_wait: 5s,
-    max_over: 0.2,
-    send_back: true,
-    hoppers: 8,
-    seed: 2069,
-  }
+  // The baggers race to dump or send back, and the hoppers to refill or discard from the belt.
+  belted = Settings { send_back: true, hoppers: 8 }
+  (settings, belt_discards) = each(
+    (Settings { bags: 3 }, 0),
+    (Settings { bags: 2, max_over: 0.0, hoppers: 8 }, 0),
+    (Settings { ..belted, bags: 3, max_over: 0.0 }, 0),
+    (Settings { ..belted, bags: 2, max_wait: 5s, max_over: 0.2, seed: 2069 }, 3),
+  )
 
   expected = audited(settings)
-  expect Events.log.count(entry => entry.1 is :discarded_from_belt(_)) == 3
+  expect_options_came_into_play(settings, expected.books)
+  expect Events.log.any(entry => entry.1 is :filled_from_belt(_, _)) == settings.send_back
+  expect Events.log.count(entry => entry.1 is :discarded_from_belt(_)) == belt_discards
   expect simulate(only: [], () => run(settings.setup())) == expected
 }
 
@@ -434,22 +391,18 @@ test "a line that only sends back gives up, and most of its belt is stale" {
 
 // Interruptions
 
-test "the books balance wherever the line is interrupted" {
-  settings = Settings { stuck_chance: 20, speed: 1 }
-  outcome = tasks.limit_waits(130ms * each(0..30), () => audited(settings))
+test "the books balance wherever a line is interrupted" {
+  // A line with an upper weight first gets 10 s in which to dump a load or send one back.
+  tight = Settings { max_over: 0.0, hoppers: 8, stuck_chance: 10, speed: 1 }
+  (settings, earliest) = each(
+    (Settings { stuck_chance: 20, speed: 1 }, 0s),
+    (tight, 10s),
+    (Settings { ..tight, send_back: true }, 10s),
+  )
+
+  outcome = tasks.limit_waits(earliest + 130ms * each(0..30), () => audited(settings))
   expect outcome.ending == :interrupted
-}
-
-test "the books balance wherever a line that dumps is interrupted" {
-  settings = Settings { max_over: 0.0, hoppers: 8, stuck_chance: 10, speed: 1 }
-  outcome = tasks.limit_waits(10s + 130ms * each(0..30), () => audited(settings))
-  expect outcome.ending == :interrupted and outcome.books.dumped.count > 0
-}
-
-test "the books balance wherever a line with a belt is interrupted" {
-  settings = Settings { max_over: 0.0, send_back: true, hoppers: 8, stuck_chance: 10, speed: 1 }
-  outcome = tasks.limit_waits(10s + 130ms * each(0..30), () => audited(settings))
-  expect outcome.ending == :interrupted and outcome.books.sent_back > 0
+  expect_options_came_into_play(settings, outcome.books)
 }
 
 test "an interruption in a lull doesn't count fresh loads as stale" {
