@@ -142,22 +142,12 @@ fn run_hopper(turn: Turn, hopper: Size, setup: Setup) {
   claim before Machine.unjam(freed) { freed == hopper }
   claim before let_settle(_, settling, _) { settling == hopper }
 
-  var mechanism = Mechanism.new(setup.seed, hopper), has_just_dropped = false
+  var mechanism = Mechanism.new(setup.seed, hopper)
   loop {
     match Machine.hopper(hopper) {
       :empty => {
         turn.sleep(mechanism.feeding_time())
-
-        // A hopper that was emptied in any other way gets new product, so that the mix changes.
-        if setup.order.send_back and has_just_dropped and take_from_belt(hopper) is some(returned) {
-          record(:filled_from_belt(hopper, returned.weight))
-        } else {
-          weight = mechanism.portion(setup.order.label)
-          Machine.fill(hopper, Load { weight, filled_at: Timeline.now() })
-          record(:filled(hopper, weight))
-        }
-
-        has_just_dropped = false
+        feed_new_product(hopper, edit mechanism, setup.order)
       }
       :settling(_) => {
         let_settle(turn, hopper, edit mechanism)
@@ -166,12 +156,13 @@ fn run_hopper(turn: Turn, hopper: Size, setup: Setup) {
       :ready(load) => if Machine.discard_if_stale(hopper, Timeline.now()) {
         record(:discarded(hopper, load.weight))
       } else {
+        // A load is still fresh at the limit itself, so this wakes a millisecond later.
         turn.wait(load.filled_at + setup.order.max_wait + 1ms)
       }
       :promised(_, _) => {
-        try_gate(turn, hopper, edit mechanism, setup.stuck_chance)
-        has_just_dropped = Machine.hopper(hopper) is :empty
+        has_dropped = try_gate(turn, hopper, edit mechanism, setup.stuck_chance)
         nudge_baggers()
+        if has_dropped { refill_after_drop(turn, hopper, edit mechanism, setup.order) }
       }
       :stuck(_) => {
         turn.sleep(mechanism.freeing_time())
@@ -182,11 +173,29 @@ fn run_hopper(turn: Turn, hopper: Size, setup: Setup) {
   }
 }
 
-// Returns the load that the hopper got, or none if the belt had no fresh one.
-fn take_from_belt(hopper: Size) -> Load? {
+fn feed_new_product(hopper: Size, edit mechanism: Mechanism, order: Order) {
+  weight = mechanism.portion(order.label)
+  Machine.fill(hopper, Load { weight, filled_at: Timeline.now() })
+  record(:filled(hopper, weight))
+}
+
+// Only this refill tries the belt. A hopper that was emptied in any other way gets new product, so
+// that the mix changes.
+fn refill_after_drop(turn: Turn, hopper: Size, edit mechanism: Mechanism, order: Order) {
+  turn.sleep(mechanism.feeding_time())
+
+  // Without `send_back` the belt is always empty, so that test only saves the time of looking.
+  if order.send_back and take_from_belt(hopper) { return }
+  feed_new_product(hopper, edit mechanism, order)
+}
+
+// Returns whether the belt had a fresh load for the hopper.
+fn take_from_belt(hopper: Size) -> Bool {
   refill = Machine.fill_from_belt(hopper, Timeline.now())
   for stale in refill.discarded { record(:discarded_from_belt(stale.weight)) }
-  refill.load
+  load = refill.load else return false
+  record(:filled_from_belt(hopper, load.weight))
+  true
 }
 
 fn let_settle(turn: Turn, hopper: Size, edit mechanism: Mechanism) {
@@ -203,15 +212,18 @@ fn let_settle(turn: Turn, hopper: Size, edit mechanism: Mechanism) {
   record(:settled(hopper))
 }
 
-fn try_gate(turn: Turn, hopper: Size, edit mechanism: Mechanism, stuck_chance: Percent) {
+// Returns whether the hopper dropped its load.
+fn try_gate(turn: Turn, hopper: Size, edit mechanism: Mechanism, stuck_chance: Percent) -> Bool {
   if mechanism.sticks(stuck_chance) {
     turn.sleep(hardware.gate_time)
     Machine.jam(hopper)
     record(:stuck(hopper))
+    false
   } else {
     turn.sleep(mechanism.opening_time())
     Machine.release(hopper)
     record(:released(hopper))
+    true
   }
 }
 
