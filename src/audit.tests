@@ -96,7 +96,7 @@ fn Replay.pass_time(edit self, until: Duration) {
   while @now < until {
     next = @stations.map(station => station.formed_at).filter(time => @now < time < until).min()
       else until
-    expect not @must_dump()
+    expect not @must_eject()
     for bagger in Bagger.all {
       if not @is_deciding(bagger) { continue }
       expect next <= @must_act_by(bagger)
@@ -137,22 +137,22 @@ fn Replay.must_act_by(self, bagger: Bagger) -> Duration {
   min(station.deadline, min(patience_ends, @ages_at(@oldest_that_fits(bagger))))
 }
 
-fn Replay.must_dump(self) -> Bool {
+fn Replay.must_eject(self) -> Bool {
   not @hoppers.any(hopper => hopper.phase is :filling | :settling(_) | :opening(_, _))
     and @stations.all(station => station.contents.is_empty())
     and @offers().values().sum(chips => chips.tenths) >= @setup.order.label.units
     and Bagger.all.any(bagger => @stations[Int(bagger)].is_open and @best_fit(bagger) is none)
 }
 
-// Returns the load that a hopper gives up because nothing fits.
-fn Replay.make_way(edit self, hopper: Size, tenths: Int) -> Chips {
-  expect @must_dump()
+// Returns the load that a hopper dumps or sends back because nothing fits.
+fn Replay.eject(edit self, hopper: Size, tenths: Int) -> Chips {
+  expect @must_eject()
   offers = @offers()
-  dumped = offers.get(hopper) else panic("a dumped load wasn't on offer")
-  expect tenths == dumped.tenths
-  expect offers.all((other, chips) => (dumped.filled_at, hopper) <= (chips.filled_at, other))
+  ejected = offers.get(hopper) else panic("an ejected load wasn't on offer")
+  expect tenths == ejected.tenths
+  expect offers.all((other, chips) => (ejected.filled_at, hopper) <= (chips.filled_at, other))
   @enter(hopper, :filling, least: 0s)
-  dumped
+  ejected
 }
 
 // Returns whether this is part of the refill, right now, of a hopper that has just dropped its
@@ -238,12 +238,12 @@ fn Replay.follow(edit self, event: Event) {
     }
     :dumped(hopper, weight) => {
       expect not @setup.order.send_back
-      chips = @make_way(hopper, weight.units)
+      chips = @eject(hopper, weight.units)
       @dumped.push(chips.tenths)
     }
     :sent_back(hopper, weight) => {
       expect @setup.order.send_back
-      chips = @make_way(hopper, weight.units)
+      chips = @eject(hopper, weight.units)
       @belt.push(chips)
       @sent_back += 1
     }

@@ -20,7 +20,7 @@ shared port Machine = Weigher {
   unjam,
   seal,
   discard_if_stale,
-  dump,
+  eject,
   drain,
   hopper,
   offers,
@@ -78,7 +78,7 @@ pub fn run(setup: Setup) -> Outcome {
   claim never uses Machine.fill_from_belt except [run_hopper]
   claim never uses Machine.unjam except [run_hopper]
   claim never uses Machine.discard_if_stale except [run_hopper]
-  claim never uses Machine.dump except [dump_if_blocked]
+  claim never uses Machine.eject except [eject_if_blocked]
   claim never uses Machine.seal except [run_bagger]
   claim never uses Machine.drain except [finish]
 
@@ -261,12 +261,12 @@ fn fill_bag(turn: Turn, bagger: Bagger, setup: Setup) {
 
 // Waits until some hoppers would fit the bag, and then perhaps for better ones. Returns none if
 // there are none by the deadline. Nothing is set aside meanwhile, and the answer is only sure to be
-// free until the next wait.
+// free until the next wait. While nothing fits, this may empty hoppers by ejecting their loads.
 fn choose_hoppers(turn: Turn, bagger: Bagger, setup: Setup, deadline: Duration) -> List<Size>? {
   var first_chance: Duration? = none, passed_over: Grams? = none
   while Timeline.now() < deadline {
     choice = best_choice(bagger, setup.order) else {
-      dump_if_blocked(setup.order)
+      eject_if_blocked(setup.order)
       turn.wait(deadline)
       continue
     }
@@ -290,24 +290,25 @@ fn choose_hoppers(turn: Turn, bagger: Bagger, setup: Setup, deadline: Duration) 
 }
 
 // Full hoppers with nothing that fits would stand until they went stale, so a bagger that has no
-// choice calls this to have one of them refilled.
-fn dump_if_blocked(order: Order) {
-  claim if order.max_over is none { Machine.dump never called }
-  claim Machine.dump.calls.size <= 1
-  claim before Machine.dump(hopper) {
+// choice calls this to have one load dumped or sent back, and its hopper refilled.
+fn eject_if_blocked(order: Order) {
+  claim if order.max_over is none { Machine.eject never called }
+  claim Machine.eject.calls.size <= 1
+  claim before Machine.eject(hopper) {
     last Machine.is_at_rest returned true
-      and last policy.load_to_dump returned some(offer)
+      and last policy.load_to_eject returned some(offer)
       and hopper == offer.hopper
   }
 
   if order.max_over is none or not Machine.is_at_rest() { return }
-  offer = policy.load_to_dump(usable_offers(), order.label) else return
-  if not Machine.dump(offer.hopper) { panic("a hopper that was just offered isn't free") }
-  nudge_hopper(offer.hopper)
-  weight = offer.load.weight
-  record(
-    if order.send_back { :sent_back(offer.hopper, weight) } else { :dumped(offer.hopper, weight) }
-  )
+  offer = policy.load_to_eject(usable_offers(), order.label) else return
+  (hopper, weight) = (offer.hopper, offer.load.weight)
+  ejection = Machine.eject(hopper) else panic("a hopper that was just offered isn't free")
+  nudge_hopper(hopper)
+  match ejection {
+    :dumped => record(:dumped(hopper, weight))
+    :sent_back => record(:sent_back(hopper, weight))
+  }
 }
 
 fn best_choice(bagger: Bagger, order: Order) -> Choice? {

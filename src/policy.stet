@@ -184,18 +184,18 @@ spec fn is_best(
   }
 }
 
-// Returns the load to give up when nothing fits an empty bag, or none if the offers are just too
-// few.
-pub fn load_to_dump(offers: [Offer], label: Grams) -> Offer? {
+// Returns the load to dump or send back when nothing fits an empty bag, or none if the offers are
+// just too few.
+pub fn load_to_eject(offers: [Offer], label: Grams) -> Offer? {
   claim if label > 0 {
     (result is not none) == (offers.sum(offer => offer.load.weight.units) >= label.units)
   }
 
   // It's the oldest, and from the lowest-numbered hopper in a tie.
-  claim if result is some(dumped) {
-    offers.has(dumped) and every offer in offers {
-      dumped.load.filled_at < offer.load.filled_at
-        or (dumped.load.filled_at == offer.load.filled_at and dumped.hopper <= offer.hopper)
+  claim if result is some(ejected) {
+    offers.has(ejected) and every offer in offers {
+      ejected.load.filled_at < offer.load.filled_at
+        or (ejected.load.filled_at == offer.load.filled_at and ejected.hopper <= offer.hopper)
     }
   }
 

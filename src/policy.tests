@@ -63,13 +63,13 @@ test "a bagger holds out only while that may pay" {
   expect not patience.holds_out(Choice { ..poor, has_aging_load: true }, 0s, true)
 }
 
-test "the oldest load is dumped, once the offers weigh as much as the label" {
-  expect load_to_dump(three_offers(), 38.5) == offer(4, 13.5, 1s)
-  expect load_to_dump(three_offers(), 38.6) is none
-  expect load_to_dump([], 0.1) is none
+test "the oldest load is ejected, once the offers weigh as much as the label" {
+  expect load_to_eject(three_offers(), 38.5) == offer(4, 13.5, 1s)
+  expect load_to_eject(three_offers(), 38.6) is none
+  expect load_to_eject([], 0.1) is none
 }
 
-test "of equally old loads, the lowest-numbered hopper's is dumped" {
+test "of equally old loads, the lowest-numbered hopper's is ejected" {
   offers = [offer(5, 12.0, 3s), offer(1, 13.0, 3s), offer(0, 12.0, 4s), offer(6, 11.0, 3s)]
-  expect load_to_dump(offers, 25.0)?.hopper == 1
+  expect load_to_eject(offers, 25.0)?.hopper == 1
 }

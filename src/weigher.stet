@@ -39,6 +39,9 @@ pub fn Bag.weight(self) -> Grams { @loads.sum(load => Grams(load.weight)) }
 
 pub type Verdict = good | underweight | overweight | stale
 
+// A load that's ejected to make way for another is either dumped, and so lost, or put on the belt.
+pub type Ejection = dumped | sent_back
+
 // A number of bags or loads, and what they weigh together.
 pub data Tally { count: Size = 0, weight: Grams = 0 }
 
@@ -59,7 +62,7 @@ pub data Books {
   good: Tally = Tally {},
   rejected: Tally = Tally {},
   stale: Tally = Tally {},      // These loads were discarded, and aren't in any sealed bag.
-  dumped: Tally = Tally {},     // These loads made way for others, since nothing fit.
+  dumped: Tally = Tally {},     // These loads were lost to make way for others, since nothing fit.
   left_over: Tally = Tally {},  // These loads were still fresh when the line stopped.
   stuck_gates: Size = 0,
   sent_back: Size = 0,  // This counts trips onto the belt, and a load can make several.
@@ -122,13 +125,13 @@ pub type Weigher {
   claim every method except [fill_from_belt, discard_if_stale, drain] {
     @books.stale == old @books.stale
   }
-  claim every method except [dump] {
+  claim every method except [eject] {
     @books.dumped == old @books.dumped and @books.sent_back == old @books.sent_back
   }
   claim every method except [drain] { @books.left_over == old @books.left_over }
 
   // The same goes for the belt.
-  claim every method except [dump, fill_from_belt, drain] { @belt.items() == old @belt.items() }
+  claim every method except [eject, fill_from_belt, drain] { @belt.items() == old @belt.items() }
 
   // Old product never passes for new: every load that wasn't just fed has the date that it had.
   claim every method except [fill] {
@@ -408,32 +411,33 @@ pub fn Weigher.discard_if_stale(edit self, hopper: Size, now: Duration) -> Bool 
   true
 }
 
-// Empties a hopper to make way for another load, onto the belt if the order says so. Returns false
-// if it isn't settled and free.
-pub fn Weigher.dump(edit self, hopper: Size) -> Bool {
+// Empties a hopper to make way for another load, and returns where its load went. Returns none if
+// it isn't settled and free.
+pub fn Weigher.eject(edit self, hopper: Size) -> Ejection? {
   claim if old @hoppers[hopper] is :ready(held) {
-    result
-      and @hoppers[hopper] is :empty
+    @hoppers[hopper] is :empty
       and others_are_unchanged(old @hoppers, @hoppers, hopper)
       and if @order.send_back {
-        @belt.items() == old @belt.items() + [held] and @books.sent_back == old @books.sent_back + 1
+        result == :sent_back
+          and @belt.items() == old @belt.items() + [held]
+          and @books.sent_back == old @books.sent_back + 1
       } else {
-        is_one_more(old @books.dumped, @books.dumped, held.weight.units)
+        result == :dumped and is_one_more(old @books.dumped, @books.dumped, held.weight.units)
       }
   } else {
-    not result and self == old self
+    result is none and self == old self
   }
 
-  :ready(load) = @hoppers[hopper] else return false
+  :ready(load) = @hoppers[hopper] else return none
+  @hoppers[hopper] = :empty
   if @order.send_back {
     @belt.push_back(load)
     @books.sent_back += 1
+    :sent_back
   } else {
     @books.dumped.add(load.weight)
+    :dumped
   }
-
-  @hoppers[hopper] = :empty
-  true
 }
 
 // Clears out the hoppers, the open bags and the belt when the line has stopped.

@@ -134,14 +134,14 @@ test "a stuck hopper keeps its load, and settles again before it's used" {
 test "only a settled, free load is dumped, and it's counted once" {
   var weigher = settled([9.0])
   expect weigher.open_bag(:left) and weigher.promise(0, :left)
-  expect not weigher.dump(0)
+  expect weigher.eject(0) is none
   weigher.jam(0)
-  expect not weigher.dump(0)
+  expect weigher.eject(0) is none
   weigher.unjam(0)
-  expect not weigher.dump(0)
+  expect weigher.eject(0) is none
   weigher.settle(0)
-  expect weigher.dump(0)
-  expect not weigher.dump(0)
+  expect weigher.eject(0) == :dumped
+  expect weigher.eject(0) is none
 
   weigher.drain(1s)
   once = Tally { count: 1, weight: 9.0 }
@@ -162,20 +162,20 @@ test "the machine is at rest with a stuck gate, but not while product is on its 
   expect not weigher.is_at_rest()
   expect weigher.seal(:right, 2s) == :underweight and weigher.is_at_rest()
 
-  expect weigher.dump(1) and not weigher.is_at_rest()
+  expect weigher.eject(1) == :dumped and not weigher.is_at_rest()
   weigher.fill(1, Load { weight: 9.0, filled_at: 2s })
   expect not weigher.is_at_rest()
 }
 
 test "loads come off the belt in the order that they went on, and aren't fed again" {
   var weigher = settled([7.0, 8.0, 9.0], send_back: true)
-  expect weigher.dump(1) and weigher.dump(2) and weigher.dump(0)
+  for hopper in [1, 2, 0] { expect weigher.eject(hopper) == :sent_back }
   expect weigher.fill_from_belt(0, 1s).load?.weight == 8.0
 
   // It has to settle before it can go round again.
-  expect not weigher.dump(0)
+  expect weigher.eject(0) is none
   weigher.settle(0)
-  expect weigher.dump(0)
+  expect weigher.eject(0) == :sent_back
   expect [0, 1, 2].map(hopper => weigher.fill_from_belt(hopper, 1s).load?.weight) == [9.0, 7.0, 8.0]
 
   weigher.drain(1s)
@@ -185,14 +185,14 @@ test "loads come off the belt in the order that they went on, and aren't fed aga
 
 test "a load that's dumped doesn't come back" {
   var weigher = settled([9.0])
-  expect weigher.dump(0)
+  expect weigher.eject(0) == :dumped
   expect weigher.fill_from_belt(0, 1s).load is none and weigher.hopper(0) is :empty
 }
 
 test "going round doesn't make a load any fresher" {
   var weigher = settled([25.0, 9.0], send_back: true)
   for hopper in 0..2 {
-    expect weigher.dump(hopper)
+    expect weigher.eject(hopper) == :sent_back
     expect weigher.fill_from_belt(hopper, 1s).load?.filled_at == 0s
     weigher.settle(hopper)
   }
@@ -205,11 +205,11 @@ test "going round doesn't make a load any fresher" {
 test "the belt discards just the stale loads in front of its first fresh one" {
   (old_load, at_limit) = (Load { weight: 1.0, filled_at: 0s }, Load { weight: 2.0, filled_at: 1us })
   var weigher = settled([1.0], send_back: true)
-  expect weigher.dump(0)
+  expect weigher.eject(0) == :sent_back
   for load in [old_load, at_limit, old_load] {
     weigher.fill(0, load)
     weigher.settle(0)
-    expect weigher.dump(0)
+    expect weigher.eject(0) == :sent_back
   }
 
   now = 10s + 1us
@@ -225,10 +225,10 @@ test "the belt discards just the stale loads in front of its first fresh one" {
 
 test "draining clears the belt once, and tells stale product from fresh there too" {
   var weigher = settled([1.0], send_back: true)
-  expect weigher.dump(0)
+  expect weigher.eject(0) == :sent_back
   weigher.fill(0, Load { weight: 2.0, filled_at: 1us })
   weigher.settle(0)
-  expect weigher.dump(0)
+  expect weigher.eject(0) == :sent_back
   for _ in 0..2 {
     weigher.drain(10s + 1us)
     expect weigher.books.stale == Tally { count: 1, weight: 1.0 }
