@@ -78,10 +78,10 @@ pub type Weigher {
 }
   // All that was fed is in the books, in a hopper or an open bag, or on the belt.
   claim @books.fed.weight.units
-    == accounted_for(@books)
-      + @hoppers.sum(hopper => in_hopper(hopper))
-      + in_bag(@bags[0])
-      + in_bag(@bags[1])
+    == weight_accounted_for(@books)
+      + @hoppers.sum(hopper => weight_in_hopper(hopper))
+      + weight_in_bag(@bags[0])
+      + weight_in_bag(@bags[1])
       + @belt.items().sum(load => load.weight.units)
 
   // With the belt nothing is dumped, and without it nothing is sent back.
@@ -111,7 +111,8 @@ pub type Weigher {
   // Product only enters a bag through `release`, and bags are only accepted by `seal`.
   claim every method except [release] {
     every side in 0..2 {
-      loads_in(@bags[side]).size == 0 or loads_in(@bags[side]) == loads_in(old @bags[side])
+      loads_in_bag(@bags[side]).size == 0
+        or loads_in_bag(@bags[side]) == loads_in_bag(old @bags[side])
     }
   }
   claim every method except [seal] {
@@ -165,7 +166,7 @@ pub type Weigher {
       and every at in 0..@hoppers.size { may_become((old @hoppers)[at], @hoppers[at]) }
   }
 
-spec fn accounted_for(books: Books) -> Int {
+spec fn weight_accounted_for(books: Books) -> Int {
   books.good.weight.units
     + books.rejected.weight.units
     + books.stale.weight.units
@@ -188,25 +189,27 @@ spec fn takes_in(before: WeightRange?, after: WeightRange?, tenths: Int) -> Bool
     and range.heaviest.units == max(before?.heaviest.units else tenths, tenths)
 }
 
-spec fn held_by(hopper: Hopper) -> [Load] {
+spec fn loads_in_hopper(hopper: Hopper) -> [Load] {
   match hopper {
     :empty => []
     :settling(load) | :ready(load) | :promised(load, _) | :stuck(load) => [load]
   }
 }
 
-spec fn in_hopper(hopper: Hopper) -> Int { held_by(hopper).sum(load => load.weight.units) }
+spec fn weight_in_hopper(hopper: Hopper) -> Int {
+  loads_in_hopper(hopper).sum(load => load.weight.units)
+}
 
-spec fn loads_in(bag: Bag?) -> [Load] {
+spec fn loads_in_bag(bag: Bag?) -> [Load] {
   if bag is some(open) { open.loads } else { [] }
 }
 
-spec fn in_bag(bag: Bag?) -> Int { loads_in(bag).sum(load => load.weight.units) }
+spec fn weight_in_bag(bag: Bag?) -> Int { loads_in_bag(bag).sum(load => load.weight.units) }
 
 spec fn holds(weigher: Weigher, load: Load) -> Bool {
-  (any hopper in weigher.hoppers { held_by(hopper).has(load) })
-    or loads_in(weigher.bags[0]).has(load)
-    or loads_in(weigher.bags[1]).has(load)
+  (any hopper in weigher.hoppers { loads_in_hopper(hopper).has(load) })
+    or loads_in_bag(weigher.bags[0]).has(load)
+    or loads_in_bag(weigher.bags[1]).has(load)
     or weigher.belt.items().has(load)
 }
 
@@ -259,11 +262,11 @@ pub fn Weigher.fill_from_belt(edit self, hopper: Size, now: Duration) -> Refill 
   require @hoppers[hopper] is :empty
 
   // The hopper is never given a load that's already stale, and no fresh load is discarded.
-  claim every load in held_by(@hoppers[hopper]) { now - load.filled_at <= @order.max_wait }
+  claim every load in loads_in_hopper(@hoppers[hopper]) { now - load.filled_at <= @order.max_wait }
   claim every load in result.discarded { now - load.filled_at > @order.max_wait }
 
   // Loads come off in order, and the hopper only goes without if there are none left.
-  claim result.discarded + held_by(@hoppers[hopper]) + @belt.items() == old @belt.items()
+  claim result.discarded + loads_in_hopper(@hoppers[hopper]) + @belt.items() == old @belt.items()
   claim if result.load is some(load) {
     @hoppers[hopper] == :settling(load)
   } else {
@@ -326,7 +329,7 @@ pub fn Weigher.promise(edit self, hopper: Size, bagger: Bagger) -> Bool {
 pub fn Weigher.release(edit self, hopper: Size) {
   claim old @hoppers[hopper] is :promised(held, holder)
     and @hoppers[hopper] is :empty
-    and loads_in(@bags[Int(holder)]) == loads_in((old @bags)[Int(holder)]) + [held]
+    and loads_in_bag(@bags[Int(holder)]) == loads_in_bag((old @bags)[Int(holder)]) + [held]
     and @bags[1 - Int(holder)] == (old @bags)[1 - Int(holder)]
 
   :promised(load, bagger) = @hoppers[hopper] else panic("only a promised hopper opens its gate")
@@ -359,18 +362,22 @@ pub fn Weigher.seal(edit self, bagger: Bagger, now: Duration) -> Verdict {
   // A bag is good exactly when it's up to its label and within any upper weight, and none of it has
   // waited beyond the limit.
   claim (result is :good)
-    == (in_bag(old @bags[Int(bagger)]) >= @order.label.units
-      and is_within_upper_weight(@order, in_bag(old @bags[Int(bagger)]))
-      and every load in loads_in(old @bags[Int(bagger)]) {
+    == (weight_in_bag(old @bags[Int(bagger)]) >= @order.label.units
+      and is_within_upper_weight(@order, weight_in_bag(old @bags[Int(bagger)]))
+      and every load in loads_in_bag(old @bags[Int(bagger)]) {
         now - load.filled_at <= @order.max_wait
       })
 
   claim if result is :good {
-    is_one_more(old @books.good, @books.good, in_bag(old @bags[Int(bagger)]))
-      and takes_in(old @books.good_weights, @books.good_weights, in_bag(old @bags[Int(bagger)]))
+    is_one_more(old @books.good, @books.good, weight_in_bag(old @bags[Int(bagger)]))
+      and takes_in(
+        old @books.good_weights,
+        @books.good_weights,
+        weight_in_bag(old @bags[Int(bagger)]),
+      )
       and @books.rejected == old @books.rejected
   } else {
-    is_one_more(old @books.rejected, @books.rejected, in_bag(old @bags[Int(bagger)]))
+    is_one_more(old @books.rejected, @books.rejected, weight_in_bag(old @bags[Int(bagger)]))
       and @books.good == old @books.good
       and @books.good_weights == old @books.good_weights
   }
@@ -443,15 +450,21 @@ pub fn Weigher.eject(edit self, hopper: Size) -> Ejection? {
 // Clears out the hoppers, the open bags and the belt when the line has stopped.
 pub fn Weigher.drain(edit self, now: Duration) {
   // The books then account for all that was fed.
-  claim @books.fed.weight.units == accounted_for(@books)
+  claim @books.fed.weight.units == weight_accounted_for(@books)
 
   // Each load that was left is counted once: as stale if it's beyond the limit, or else as fresh.
-  claim is_written_off(old @books, @books, loads_inside(old self), @order.max_wait, now)
+  claim is_written_off(old @books, @books, loads_in_weigher(old self), @order.max_wait, now)
 
   for at, hopper in @hoppers {
-    invariant is_written_off(old @books, @books, held_by_all(@hoppers[..at]), @order.max_wait, now)
-    invariant accounted_for(@books)
-      == accounted_for(old @books) + @hoppers[..at].sum(done => in_hopper(done))
+    invariant is_written_off(
+      old @books,
+      @books,
+      loads_in_hoppers(@hoppers[..at]),
+      @order.max_wait,
+      now,
+    )
+    invariant weight_accounted_for(@books)
+      == weight_accounted_for(old @books) + @hoppers[..at].sum(done => weight_in_hopper(done))
 
     if hopper.load() is some(load) { @books.write_off([load], @order, now) }
   }
@@ -462,7 +475,7 @@ pub fn Weigher.drain(edit self, now: Duration) {
   prove is_written_off(
     old @books,
     @books,
-    held_by_all(@hoppers) + loads_in(@bags[0]),
+    loads_in_hoppers(@hoppers) + loads_in_bag(@bags[0]),
     @order.max_wait,
     now,
   )
@@ -472,12 +485,14 @@ pub fn Weigher.drain(edit self, now: Duration) {
   @bags = [none, none]
 }
 
-spec fn held_by_all(hoppers: [Hopper]) -> [Load] { hoppers.flat_map(hopper => held_by(hopper)) }
+spec fn loads_in_hoppers(hoppers: [Hopper]) -> [Load] {
+  hoppers.flat_map(hopper => loads_in_hopper(hopper))
+}
 
-spec fn loads_inside(weigher: Weigher) -> [Load] {
-  held_by_all(weigher.hoppers)
-    + loads_in(weigher.bags[0])
-    + loads_in(weigher.bags[1])
+spec fn loads_in_weigher(weigher: Weigher) -> [Load] {
+  loads_in_hoppers(weigher.hoppers)
+    + loads_in_bag(weigher.bags[0])
+    + loads_in_bag(weigher.bags[1])
     + weigher.belt.items()
 }
 
@@ -501,7 +516,8 @@ spec fn has_added(before: Tally, after: Tally, loads: [Load]) -> Bool {
 
 fn Books.write_off(edit self, loads: [Load], order: Order, now: Duration) {
   claim is_written_off(old self, self, loads, order.max_wait, now)
-  claim accounted_for(self) == accounted_for(old self) + loads.sum(load => load.weight.units)
+  claim weight_accounted_for(self)
+    == weight_accounted_for(old self) + loads.sum(load => load.weight.units)
 
   for at, load in loads {
     invariant is_written_off(old self, self, loads[..at], order.max_wait, now)
@@ -519,7 +535,7 @@ pub fn Weigher.bag_weight(self, bagger: Bagger) -> Grams {
 
 // Returns what the bagger's open bag still needs, which is 0 or less once it's full.
 pub fn Weigher.shortfall(self, bagger: Bagger) -> Grams {
-  claim result.units == @order.label.units - in_bag(@bags[Int(bagger)])
+  claim result.units == @order.label.units - weight_in_bag(@bags[Int(bagger)])
 
   @order.label - @bag_weight(bagger)
 }
@@ -567,8 +583,8 @@ pub fn Weigher.is_more_coming(self) -> Bool {
 pub fn Weigher.is_at_rest(self) -> Bool {
   claim result
     == ((every hopper in @hoppers { hopper is :ready(_) | :stuck(_) })
-      and loads_in(@bags[0]).size == 0
-      and loads_in(@bags[1]).size == 0)
+      and loads_in_bag(@bags[0]).size == 0
+      and loads_in_bag(@bags[1]).size == 0)
 
   not @is_more_coming()
     and not @hoppers.any(hopper => hopper is :promised(_, _))
