@@ -1,5 +1,8 @@
 // The state of the machine: its hoppers, its open bags, its return belt and its books. Product only
 // moves through the methods here, which never wait, so the rules hold however callers take turns.
+//
+// After the plain types come the Weigher and its rules, the terms that all of the claims use, the
+// queries, the steps and the clear-out.
 import ./grams { Giveaway, Grams, Portion }
 
 pub type BagCount = Int where it >= 1
@@ -68,6 +71,13 @@ pub data Books {
   sent_back: Size = 0,  // This counts trips onto the belt, and a load can make several.
   good_weights: WeightRange? = none,
 }
+
+// What came off the belt for a hopper: the stale loads in front, and then its own load, if any.
+pub data Refill { discarded: List<Load>, load: Load? }
+
+pub data Offer { hopper: Size, load: Load }
+
+// The Weigher and its rules
 
 pub type Weigher {
   pub readonly order: Order,
@@ -166,6 +176,44 @@ pub type Weigher {
       and every at in 0..@hoppers.size { may_become((old @hoppers)[at], @hoppers[at]) }
   }
 
+// Terms for the claims. They repeat some of the code on purpose, so that a slip in it can't hide.
+// Their weights are in tenths of a gram.
+
+spec fn loads_in_hopper(hopper: Hopper) -> [Load] {
+  match hopper {
+    :empty => []
+    :settling(load) | :ready(load) | :promised(load, _) | :stuck(load) => [load]
+  }
+}
+
+spec fn loads_in_hoppers(hoppers: [Hopper]) -> [Load] {
+  hoppers.flat_map(hopper => loads_in_hopper(hopper))
+}
+
+spec fn loads_in_bag(bag: Bag?) -> [Load] {
+  if bag is some(open) { open.loads } else { [] }
+}
+
+spec fn loads_in_weigher(weigher: Weigher) -> [Load] {
+  loads_in_hoppers(weigher.hoppers)
+    + loads_in_bag(weigher.bags[0])
+    + loads_in_bag(weigher.bags[1])
+    + weigher.belt.items()
+}
+
+spec fn holds(weigher: Weigher, load: Load) -> Bool {
+  (any hopper in weigher.hoppers { loads_in_hopper(hopper).has(load) })
+    or loads_in_bag(weigher.bags[0]).has(load)
+    or loads_in_bag(weigher.bags[1]).has(load)
+    or weigher.belt.items().has(load)
+}
+
+spec fn weight_in_hopper(hopper: Hopper) -> Int {
+  loads_in_hopper(hopper).sum(load => load.weight.units)
+}
+
+spec fn weight_in_bag(bag: Bag?) -> Int { loads_in_bag(bag).sum(load => load.weight.units) }
+
 spec fn weight_accounted_for(books: Books) -> Int {
   books.good.weight.units
     + books.rejected.weight.units
@@ -178,8 +226,17 @@ spec fn is_within_upper_weight(order: Order, tenths: Int) -> Bool {
   if order.max_over is some(most) { tenths <= order.label.units + most.units }
 }
 
+spec fn one_if_open(bag: Bag?) -> Int {
+  if bag is none { 0 } else { 1 }
+}
+
 spec fn is_one_more(before: Tally, after: Tally, tenths: Int) -> Bool {
   after.count == before.count + 1 and after.weight.units == before.weight.units + tenths
+}
+
+spec fn has_added(before: Tally, after: Tally, loads: [Load]) -> Bool {
+  after.count == before.count + loads.size
+    and after.weight.units == before.weight.units + loads.sum(load => load.weight.units)
 }
 
 // The range takes in one more weight, and grows no further than it has to.
@@ -189,32 +246,17 @@ spec fn takes_in(before: WeightRange?, after: WeightRange?, tenths: Int) -> Bool
     and range.heaviest.units == max(before?.heaviest.units else tenths, tenths)
 }
 
-spec fn loads_in_hopper(hopper: Hopper) -> [Load] {
-  match hopper {
-    :empty => []
-    :settling(load) | :ready(load) | :promised(load, _) | :stuck(load) => [load]
-  }
-}
-
-spec fn weight_in_hopper(hopper: Hopper) -> Int {
-  loads_in_hopper(hopper).sum(load => load.weight.units)
-}
-
-spec fn loads_in_bag(bag: Bag?) -> [Load] {
-  if bag is some(open) { open.loads } else { [] }
-}
-
-spec fn weight_in_bag(bag: Bag?) -> Int { loads_in_bag(bag).sum(load => load.weight.units) }
-
-spec fn holds(weigher: Weigher, load: Load) -> Bool {
-  (any hopper in weigher.hoppers { loads_in_hopper(hopper).has(load) })
-    or loads_in_bag(weigher.bags[0]).has(load)
-    or loads_in_bag(weigher.bags[1]).has(load)
-    or weigher.belt.items().has(load)
-}
-
-spec fn one_if_open(bag: Bag?) -> Int {
-  if bag is none { 0 } else { 1 }
+spec fn is_written_off(
+  before: Books,
+  after: Books,
+  loads: [Load],
+  limit: Duration,
+  now: Duration,
+) -> Bool {
+  stale = loads.filter(load => now - load.filled_at > limit)
+  fresh = loads.filter(load => now - load.filled_at <= limit)
+  has_added(before.stale, after.stale, stale)
+    and has_added(before.left_over, after.left_over, fresh)
 }
 
 // A hopper has to settle before it's promised, and a promise never passes to another bag.
@@ -232,17 +274,90 @@ spec fn others_are_unchanged(before: [Hopper], after: [Hopper], hopper: Size) ->
   every at, state in after { at == hopper or state == before[at] }
 }
 
-pub fn Weigher.new(order: Order, hopper_count: Size) -> Weigher {
-  claim result.order == order and result.books == Books {}
-  claim every hopper in result.hoppers { hopper is :empty }
-
-  Weigher { order, hoppers: List.filled(hopper_count, Hopper.empty) }
+pub spec fn has_no_repeats(offers: [Offer]) -> Bool {
+  every i in 0..offers.size {
+    every j in 0..i { offers[i].hopper != offers[j].hopper }
+  }
 }
+
+// Queries
+
+pub fn Weigher.hopper(self, hopper: Size) -> Hopper { @hoppers[hopper] }
+
+pub fn Weigher.read_books(self) -> Books { @books }
 
 pub fn Weigher.is_complete(self) -> Bool {
   claim result == (@books.good.count >= @order.bags)
 
   @books.good.count == @order.bags
+}
+
+pub fn Weigher.bag_weight(self, bagger: Bagger) -> Grams {
+  bag = @bags[Int(bagger)] else panic("only an open bag can be weighed")
+  bag.weight()
+}
+
+// Returns what the bagger's open bag still needs, which is 0 or less once it's full.
+pub fn Weigher.shortfall(self, bagger: Bagger) -> Grams {
+  claim result.units == @order.label.units - weight_in_bag(@bags[Int(bagger)])
+
+  @order.label - @bag_weight(bagger)
+}
+
+// Returns the last time at which the bagger's bag is all fresh, or none while it's empty.
+pub fn Weigher.fresh_until(self, bagger: Bagger) -> Duration? {
+  bag = @bags[Int(bagger)] else panic("only an open bag can go stale")
+  bag.loads.map(load => load.filled_at + @order.max_wait).min()
+}
+
+pub fn Weigher.is_expecting(self, bagger: Bagger) -> Bool {
+  @hoppers.any(hopper => hopper.is_promised_to(bagger))
+}
+
+// Returns the hoppers that are settled and free, and would still be fresh at `sealed_by`.
+pub fn Weigher.offers(self, sealed_by: Duration) -> List<Offer> {
+  claim every offer: Offer {
+    result.has(offer)
+      == (@hoppers.get(offer.hopper) == :ready(offer.load)
+        and sealed_by - offer.load.filled_at <= @order.max_wait)
+  }
+
+  claim has_no_repeats(result)
+
+  var offers = List<Offer>()
+  for hopper, state in @hoppers {
+    if state is :ready(load) and not @order.is_stale(load, sealed_by) {
+      offers.push(Offer { hopper, load })
+    }
+  }
+
+  offers
+}
+
+// Returns whether any hopper is on its way to being offered.
+pub fn Weigher.is_more_coming(self) -> Bool {
+  @hoppers.any(hopper => hopper is :empty | :settling(_))
+}
+
+// Returns whether no hopper is filling, settling or promised, and neither bag holds any product.
+pub fn Weigher.is_at_rest(self) -> Bool {
+  claim result
+    == ((every hopper in @hoppers { hopper is :ready(_) | :stuck(_) })
+      and loads_in_bag(@bags[0]).size == 0
+      and loads_in_bag(@bags[1]).size == 0)
+
+  not @is_more_coming()
+    and not @hoppers.any(hopper => hopper is :promised(_, _))
+    and not @bags.any(bag => bag is some(open) and not open.loads.is_empty())
+}
+
+// Steps
+
+pub fn Weigher.new(order: Order, hopper_count: Size) -> Weigher {
+  claim result.order == order and result.books == Books {}
+  claim every hopper in result.hoppers { hopper is :empty }
+
+  Weigher { order, hoppers: List.filled(hopper_count, Hopper.empty) }
 }
 
 pub fn Weigher.fill(edit self, hopper: Size, load: Load) {
@@ -253,9 +368,6 @@ pub fn Weigher.fill(edit self, hopper: Size, load: Load) {
   @hoppers[hopper] = :settling(load)
   @books.fed.add(load.weight)
 }
-
-// What came off the belt for a hopper: the stale loads in front, and then its own load, if any.
-pub data Refill { discarded: List<Load>, load: Load? }
 
 // Moves the belt's first fresh load into the hopper, and discards the stale ones in front of it.
 pub fn Weigher.fill_from_belt(edit self, hopper: Size, now: Duration) -> Refill {
@@ -351,10 +463,6 @@ pub fn Weigher.unjam(edit self, hopper: Size) {
   @hoppers[hopper] = :settling(load)
 }
 
-pub fn Weigher.is_expecting(self, bagger: Bagger) -> Bool {
-  @hoppers.any(hopper => hopper.is_promised_to(bagger))
-}
-
 // Closes the bagger's bag, and accepts or rejects it.
 pub fn Weigher.seal(edit self, bagger: Bagger, now: Duration) -> Verdict {
   require not @is_expecting(bagger)
@@ -447,6 +555,8 @@ pub fn Weigher.eject(edit self, hopper: Size) -> Ejection? {
   }
 }
 
+// The clear-out
+
 // Clears out the hoppers, the open bags and the belt when the line has stopped.
 pub fn Weigher.drain(edit self, now: Duration) {
   // The books then account for all that was fed.
@@ -485,35 +595,6 @@ pub fn Weigher.drain(edit self, now: Duration) {
   @bags = [none, none]
 }
 
-spec fn loads_in_hoppers(hoppers: [Hopper]) -> [Load] {
-  hoppers.flat_map(hopper => loads_in_hopper(hopper))
-}
-
-spec fn loads_in_weigher(weigher: Weigher) -> [Load] {
-  loads_in_hoppers(weigher.hoppers)
-    + loads_in_bag(weigher.bags[0])
-    + loads_in_bag(weigher.bags[1])
-    + weigher.belt.items()
-}
-
-spec fn is_written_off(
-  before: Books,
-  after: Books,
-  loads: [Load],
-  limit: Duration,
-  now: Duration,
-) -> Bool {
-  stale = loads.filter(load => now - load.filled_at > limit)
-  fresh = loads.filter(load => now - load.filled_at <= limit)
-  has_added(before.stale, after.stale, stale)
-    and has_added(before.left_over, after.left_over, fresh)
-}
-
-spec fn has_added(before: Tally, after: Tally, loads: [Load]) -> Bool {
-  after.count == before.count + loads.size
-    and after.weight.units == before.weight.units + loads.sum(load => load.weight.units)
-}
-
 fn Books.write_off(edit self, loads: [Load], order: Order, now: Duration) {
   claim is_written_off(old self, self, loads, order.max_wait, now)
   claim weight_accounted_for(self)
@@ -525,70 +606,3 @@ fn Books.write_off(edit self, loads: [Load], order: Order, now: Duration) {
     if order.is_stale(load, now) { @stale.add(load.weight) } else { @left_over.add(load.weight) }
   }
 }
-
-pub fn Weigher.hopper(self, hopper: Size) -> Hopper { @hoppers[hopper] }
-
-pub fn Weigher.bag_weight(self, bagger: Bagger) -> Grams {
-  bag = @bags[Int(bagger)] else panic("only an open bag can be weighed")
-  bag.weight()
-}
-
-// Returns what the bagger's open bag still needs, which is 0 or less once it's full.
-pub fn Weigher.shortfall(self, bagger: Bagger) -> Grams {
-  claim result.units == @order.label.units - weight_in_bag(@bags[Int(bagger)])
-
-  @order.label - @bag_weight(bagger)
-}
-
-// Returns the last time at which the bagger's bag is all fresh, or none while it's empty.
-pub fn Weigher.fresh_until(self, bagger: Bagger) -> Duration? {
-  bag = @bags[Int(bagger)] else panic("only an open bag can go stale")
-  bag.loads.map(load => load.filled_at + @order.max_wait).min()
-}
-
-pub data Offer { hopper: Size, load: Load }
-
-pub spec fn has_no_repeats(offers: [Offer]) -> Bool {
-  every i in 0..offers.size {
-    every j in 0..i { offers[i].hopper != offers[j].hopper }
-  }
-}
-
-// Returns the hoppers that are settled and free, and would still be fresh at `sealed_by`.
-pub fn Weigher.offers(self, sealed_by: Duration) -> List<Offer> {
-  claim every offer: Offer {
-    result.has(offer)
-      == (@hoppers.get(offer.hopper) == :ready(offer.load)
-        and sealed_by - offer.load.filled_at <= @order.max_wait)
-  }
-
-  claim has_no_repeats(result)
-
-  var offers = List<Offer>()
-  for hopper, state in @hoppers {
-    if state is :ready(load) and not @order.is_stale(load, sealed_by) {
-      offers.push(Offer { hopper, load })
-    }
-  }
-
-  offers
-}
-
-// Returns whether any hopper is on its way to being offered.
-pub fn Weigher.is_more_coming(self) -> Bool {
-  @hoppers.any(hopper => hopper is :empty | :settling(_))
-}
-
-// Returns whether no hopper is filling, settling or promised, and neither bag holds any product.
-pub fn Weigher.is_at_rest(self) -> Bool {
-  claim result
-    == ((every hopper in @hoppers { hopper is :ready(_) | :stuck(_) })
-      and loads_in_bag(@bags[0]).size == 0
-      and loads_in_bag(@bags[1]).size == 0)
-
-  not @is_more_coming()
-    and not @hoppers.any(hopper => hopper is :promised(_, _))
-    and not @bags.any(bag => bag is some(open) and not open.loads.is_empty())
-}
-
-pub fn Weigher.read_books(self) -> Books { @books }
