@@ -104,7 +104,8 @@ pub type Weigher {
   // The order isn't exceeded, even if every open bag turns out good.
   claim @books.good.count + one_if_open(@bags[0]) + one_if_open(@bags[1]) <= @order.bags
 
-  // Customers get at least what they pay for.
+  // The good bags' total covers their labels, so what's given away is never negative. The claim on
+  // the lightest bag doesn't mention that total, and those on `seal` only cover one step.
   claim @books.good.weight.units >= @books.good.count * @order.label.units
 
   // Even the heaviest good bag is within the upper weight, and the lightest is up to its label.
