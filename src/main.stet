@@ -1,6 +1,7 @@
 import cli
 import io
 import sockets
+import unix { SignalKind }
 import ./events { Event, Events }
 import ./grams { Giveaway, Grams }
 import ./hardware { Percent }
@@ -72,7 +73,8 @@ Trace is Events {
 // A lost trace is returned, since `until_signal` wouldn't say which signal came if the run failed.
 type Run = ended(Outcome) | trace_lost(io.Error)
 
-const reader_has_left: u8 = 141  // This is how a shell shows an end by SIGPIPE.
+// How the program ends, unless it has been sent a signal.
+type Exit = with_code(u8) | by_sigpipe
 
 fn main() -> u8 {
   // Apart from the help and usage errors, all output goes through calls that fail if it's lost.
@@ -90,36 +92,38 @@ fn main() -> u8 {
     }
   })
 
-  exit_code = match run {
+  exit = match run {
     :ended(outcome) => print_report(setup.order, outcome)
     :trace_lost(e) => report_lost_output("trace", e)
   }
 
-  if received is some(signal) {
-    Signals.exit_with_signal(signal)
-  } else if exit_code == reader_has_left {
-    Signals.exit_with_signal(:pipe)
+  if received is some(signal) { return end_by(signal) }
+  match exit {
+    :with_code(code) => code
+    :by_sigpipe => end_by(:pipe)
   }
-
-  exit_code
 }
 
-// Returns the exit code.
-fn print_report(order: Order, outcome: Outcome) -> u8 {
+// Has the signal end the program once main returns. The result is the code that a shell shows.
+fn end_by(signal: SignalKind) -> u8 {
+  Signals.exit_with_signal(signal)
+  signal.exit_code()
+}
+
+fn print_report(order: Order, outcome: Outcome) -> Exit {
   io.write_stdout(report.summary(order, outcome)) catch e { return report_lost_output("report", e) }
 
-  match outcome.ending {
+  :with_code(match outcome.ending {
     :complete => 0
     :stalled => io.report(1, "weigh: gave up, since no good bag was made in {line.stall_time}")
+    // Nobody sees this code, since only a signal interrupts the line, and main then ends by that.
+    // It's 1 because the order wasn't filled.
     :interrupted => 1
-  }
+  })
 }
 
-// Returns the exit code. A reader that has left, as `| head` does, needs no message.
-fn report_lost_output(what: Str, e: io.Error) -> u8 {
-  if e.reason is :closed {
-    reader_has_left
-  } else {
-    io.report(3, "weigh: the {what} was lost: {e}")
-  }
+// A reader that has left, as `| head` does, needs no message.
+fn report_lost_output(what: Str, e: io.Error) -> Exit {
+  if e.reason is :closed { return :by_sigpipe }
+  :with_code(io.report(3, "weigh: the {what} was lost: {e}"))
 }
