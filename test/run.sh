@@ -43,24 +43,30 @@ expect_text out 'Order interrupted'
 expect_text out 'is filled with'
 diff /dev/null err
 
-# So does a trace that can't be written, however much of the order is left.
-expect_exit 3 sh -c '"$PROGRAM" --bags 1000000000 --trace > /dev/full'
-expect_text err 'the disk is full'
+# Runs the program with each way of losing its output. The first argument names what's lost first,
+# and the rest are the options.
+expect_lost() {
+  what=$1
+  shift
+  command="\"\$PROGRAM\" $*"
 
-# A report that can't be written is an error too.
-expect_exit 3 sh -c '"$PROGRAM" > /dev/full'
-expect_text err 'the report was lost'
-
-# The trace and the report are lost in the same ways, however long the trace is.
-mkfifo pipe
-for options in '' '--hoppers 8 --max-wait 100ms' '--bags 1 --trace' '--bags 2000 --trace'; do
-  expect_exit 141 sh -c "exec 3<> pipe > pipe 3<&-; \"\$PROGRAM\" $options"  # The reader has left.
+  expect_exit 141 sh -c "exec 3<> pipe > pipe 3<&-; $command"  # The reader has left.
   diff /dev/null err
-  for output in '> /dev/full' '>&-'; do
-    expect_exit 3 sh -c "\"\$PROGRAM\" $options $output"
-    expect_text err 'was lost'
-  done
-done
+
+  expect_exit 3 sh -c "$command > /dev/full"
+  expect_text err "the $what was lost"
+  expect_text err 'the disk is full'
+
+  expect_exit 3 sh -c "$command >&-"
+  expect_text err "the $what was lost"
+}
+
+mkfifo pipe
+expect_lost report
+expect_lost report --hoppers 8 --max-wait 100ms  # The line gives up.
+expect_lost trace --bags 1 --trace
+expect_lost trace --bags 2000 --trace
+expect_lost trace --bags 1000000000 --trace  # The line stops, however much of the order is left.
 
 # A signal still counts if it comes while the trace is stuck in a full pipe, whose reader then goes.
 "$PROGRAM" --bags 1000000000 --trace > pipe 2> err &
