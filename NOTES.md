@@ -51,9 +51,8 @@
 - Ctrl-C waits 5 s for the trace's reader, so a pager that's left unread for longer never gets the report.
 
 ### The report
-- It has a row for dumped loads just when `--max-over` is given, and a line after the stuck gates for trips onto the belt just under `--send-back`, even if there are none. Under `--send-back` no load is dumped, and a trip isn't a loss.
-- All that a good bag holds above its label counts as given away.
-- However the run ended, its last lines give what was lost, the weights of the lightest and heaviest good bags (or `none`), and the good bags a minute. The rate is over the time as the heading shows it, to the millisecond.
+- The row for dumped loads is there just when `--max-over` is given, and `Loads sent back` follows the stuck gates just under `--send-back`, even if their counts are 0.
+- It has the same lines however the run ended, and `Bag weights` is `none` if there's no good bag. The rate is over the time as the heading shows it, to the millisecond.
 - In the shares and the rate, halves round up. The share that's lost is 0.00% if nothing was fed, and the rate is 0.0 if no time passed.
 - A time at exactly half a millisecond, in the trace or the heading, may round either way.
 
