@@ -42,7 +42,7 @@
 ### The return belt
 - The belt holds any number of loads, and takes no time.
 - A hopper gets a load from it whole, and no weight is drawn. The load only has to be fresh at that moment, even if it will be stale before it has settled. It's then like any other, and can be sent back again.
-- Only the stale loads in front of that one are discarded, or all of them if none is fresh, so a stale load behind a fresh one waits until it's first. That takes no time. Each is counted once, as stale, and has a line in the trace, in the belt's order, just before the hopper's own.
+- A running belt only discards loads at such a refill: the stale ones in front of its first fresh load, or all of them if none is fresh. So a stale load behind a fresh one waits until it's first. Discarding takes no time. Each load is counted once, as stale, and has a line in the trace, in the belt's order, just before the hopper's own.
 
 ### Stopping
 - The line is checked every 10 simulated minutes, and gives up if it has made no good bag since the last check, even if the order is only slow. Dumping a load or sending one back isn't progress.
